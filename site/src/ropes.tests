@@ -1,5 +1,4 @@
-fn between(a: Size, b: Size) -> Rope { Rope { one: :llama(a), other: :llama(b) } }
-fn to_cart(llama: Size) -> Rope { Rope { one: :llama(llama), other: :cart } }
+import ./samples { between, to_cart }
 
 test "with no ropes, every llama is stranded" {
   expect stranded([], 3) == [0, 1, 2]

@@ -1,0 +1,106 @@
+// The herd, the cart and the ropes between them, and the rule for retying a rope.
+import ./llama { Llama, Spot }
+import ./ropes { Post, Rope, has_path_to_cart, stranded }
+
+pub type Corral {
+  pub readonly cart: Spot,
+  pub readonly herd: List<Llama>,
+  pub readonly ropes: List<Rope>,
+}
+  // No animal is ever without a rope path to the cart.
+  claim every llama in 0..@herd.size { has_path_to_cart(@ropes, llama) }
+  claim is_neatly_tied(@cart, @herd, @ropes)
+
+// Untying a rope from one post, and tying that end to another.
+pub data Retying { rope: Size, from: Post, to: Post }
+
+pub type Refusal =
+  | no_such_knot
+  | too_far
+  | already_roped
+  | strands(List<Size>)
+  | too_many_ropes(Size)
+
+// Each rope joins two neighbors, and no two join the same ones. A llama that's one sack over its
+// limit has a sack for each of its ropes, so it can always shrug.
+pub spec fn is_neatly_tied(cart: Spot, herd: [Llama], ropes: [Rope]) -> Bool {
+  (every rope in ropes {
+    rope.is_among(herd.size) and is_long_enough(cart, herd, rope)
+  })
+    and (every later in 0..ropes.size {
+      every earlier in 0..later {
+        not ropes[earlier].joins(ropes[later].one, ropes[later].other)
+      }
+    })
+    and (every llama in 0..herd.size { rope_count(ropes, llama) <= herd[llama].limit + 1 })
+}
+
+pub fn Corral.new(cart: Spot, take herd: List<Llama>, take ropes: List<Rope>) -> Corral? {
+  if first_fault(cart, herd, ropes) is not none { return none }
+  Corral { cart, herd, ropes }
+}
+
+// Returns the reason if the retying is refused.
+pub fn Corral.retie(edit self, retying: Retying) -> Refusal? {
+  spec proposed = retied(old @ropes, retying)
+  claim (result is none)
+    == (proposed is some(tied)
+      and (every llama in 0..@herd.size { has_path_to_cart(tied, llama) })
+      and is_neatly_tied(@cart, @herd, tied))
+  claim if result is none { proposed == @ropes } else { identical(self, old self) }
+  claim @herd == old @herd and @cart == old @cart
+
+  tied = retied(@ropes, retying) else return :no_such_knot
+  fault = first_fault(@cart, @herd, tied)
+  if fault is none { @ropes = tied }
+  fault
+}
+
+// The ropes as they would be after a retying, whether or not it's allowed.
+pub fn retied(ropes: [Rope], retying: Retying) -> List<Rope>? {
+  rope = try ropes.get(retying.rope)
+  if not rope.is_tied_to(retying.from) or retying.to == retying.from { return none }
+
+  var tied: List<Rope> = ropes
+  tied[retying.rope] = Rope { one: rope.far_end(retying.from), other: retying.to }
+  tied
+}
+
+fn first_fault(cart: Spot, herd: [Llama], ropes: [Rope]) -> Refusal? {
+  for at, rope in ropes {
+    if not rope.is_among(herd.size) { return :no_such_knot }
+    if not is_long_enough(cart, herd, rope) { return :too_far }
+    if ropes[..at].any(earlier => earlier.joins(rope.one, rope.other)) { return :already_roped }
+  }
+
+  lost = stranded(ropes, herd.size)
+  if not lost.is_empty() { return :strands(lost) }
+
+  for llama in 0..herd.size {
+    if rope_count(ropes, llama) > herd[llama].limit + 1 { return :too_many_ropes(llama) }
+  }
+
+  none
+}
+
+pub fn rope_count(ropes: [Rope], llama: Size) -> Int {
+  ropes.count(rope => rope.is_tied_to(:llama(llama)))
+}
+
+fn is_long_enough(cart: Spot, herd: [Llama], rope: Rope) -> Bool {
+  spot_of(cart, herd, rope.one).is_beside(spot_of(cart, herd, rope.other))
+}
+
+fn spot_of(cart: Spot, herd: [Llama], post: Post) -> Spot {
+  match post {
+    :cart => cart
+    :llama(llama) => herd[llama].spot
+  }
+}
+
+pub fn Corral.spot(self, post: Post) -> Spot { spot_of(@cart, @herd, post) }
+
+// Every llama, and then the cart.
+pub fn Corral.posts(self) -> List<Post> {
+  List.filled_by(@herd.size, llama => Post.llama(llama)) + [Post.cart]
+}
