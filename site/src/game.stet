@@ -1,0 +1,50 @@
+// One attempt at a corral: the moves that a player can make, and when the herd is ready.
+import ./corral { Corral, Refusal, Retying }
+import ./sacks { Sacks, Wave }
+
+pub type Game { pub readonly corral: Corral, pub readonly sacks: Sacks, pub readonly moves: Int }
+  // Between moves, no llama is over its limit.
+  claim @sacks.is_settled(@corral)
+
+pub fn Game.new(corral: Corral) -> Game { Game { corral, sacks: Sacks(corral), moves: 0 } }
+
+// Returns the cascade, or none if the herder can't reach that llama.
+pub fn Game.add_sack(edit self, llama: Size) -> List<Wave>? {
+  claim (result is not none) == (@corral.herd.get(llama) is some(found) and found.spot.column == 0)
+  claim if result is none {
+    identical(self, old self)
+  } else {
+    @moves == old @moves + 1 and @sacks.handed_out == old @sacks.handed_out + 1
+  }
+
+  claim @corral == old @corral
+
+  if not (try @corral.herd.get(llama)).is_at_gate() { return none }
+  @moves += 1
+  @sacks.hand_to(@corral, llama)
+}
+
+// Returns the reason if the retying is refused, and then it doesn't count as a move.
+pub fn Game.retie(edit self, retying: Retying) -> Refusal? {
+  claim if result is none { @moves == old @moves + 1 } else { identical(self, old self) }
+  claim @sacks == old @sacks
+
+  refusal = @corral.retie(retying)
+  if refusal is none { @moves += 1 }
+  refusal
+}
+
+pub fn Game.is_won(self) -> Bool {
+  claim result == every at, llama in @corral.herd { @sacks.loads[at] == llama.wants }
+
+  @sacks.loads == @corral.herd.map(llama => Int(llama.wants))
+}
+
+pub type Stars = Int where 1 <= it <= 3
+
+// How many moves over par still earn two stars.
+pub const leeway = 3
+
+pub fn stars(moves: Int, par: Int) -> Stars {
+  if moves <= par { 3 } else if moves <= par + leeway { 2 } else { 1 }
+}
