@@ -1,6 +1,6 @@
 // The herd, the cart and the ropes between them, and the rule for retying a rope.
 import ./llama { Llama, Spot }
-import ./ropes { Post, Rope, has_path_to_cart, stranded }
+import ./ropes { Post, Rope, has_path_to_cart, is_tethered, stranded }
 
 pub type Corral {
   pub readonly cart: Spot,
@@ -9,6 +9,7 @@ pub type Corral {
 }
   // No animal is ever without a rope path to the cart.
   claim every llama in 0..@herd.size { has_path_to_cart(@ropes, llama) }
+  claim is_tethered(@ropes, @herd.size)
   claim is_neatly_tied(@cart, @herd, @ropes)
 
 // Untying a rope from one post, and tying that end to another.

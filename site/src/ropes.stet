@@ -1,4 +1,5 @@
 // Ropes, and what it means to have a rope path to the cart.
+part lemmas/ropes
 
 // Anything that a rope can be tied to. A llama is known by its position in the herd.
 pub type Post = cart | llama(Size)
@@ -29,6 +30,10 @@ pub fn Rope.far_end(self, post: Post) -> Post {
   if @one == post { @other } else { @one }
 }
 
+pub spec fn ropes_between(ropes: [Rope], a: Post, b: Post) -> Int {
+  ropes.count(rope => rope.joins(a, b))
+}
+
 // Whether the cart can be reached from `post` along at most `steps` ropes.
 pub spec fn is_within(ropes: [Rope], post: Post, steps: Int) -> Bool {
   if steps < 0 { return false }
@@ -41,17 +46,36 @@ pub spec fn has_path_to_cart(ropes: [Rope], llama: Size) -> Bool {
   any steps: Size { is_within(ropes, :llama(llama), steps) }
 }
 
+// Every llama has a path, and none needs more ropes than there are llamas.
+pub spec fn is_tethered(ropes: [Rope], herd_size: Size) -> Bool {
+  every llama in 0..herd_size { is_within(ropes, :llama(llama), herd_size) }
+}
+
 // The llamas that have no rope path to the cart.
 pub fn stranded(ropes: [Rope], herd_size: Size) -> List<Size> {
   proved require every rope in ropes { rope.is_among(herd_size) }
   claim every llama in result { llama < herd_size }
   claim every llama in 0..herd_size { result.has(llama) != has_path_to_cart(ropes, llama) }
+  claim if result.is_empty() { is_tethered(ropes, herd_size) }
+  claim terminates
 
   var is_found = List.filled(herd_size, false)
-  while next_along(ropes, is_found) is some(llama) { is_found[llama] = true }
+  while next_along(ropes, is_found) is some(llama) {
+    invariant is_found.size == herd_size
+    invariant every at in 0..herd_size {
+      if is_found[at] { is_within(ropes, :llama(at), is_found.count(found => found)) }
+    }
 
+    decreases herd_size - is_found.count(found => found)
+
+    is_found[llama] = true
+  }
+
+  proof none_is_missed(ropes, is_found)
   var lost = List<Size>()
   for llama in 0..herd_size {
+    invariant every at in 0..herd_size { lost.has(at) == (at < llama and not is_found[at]) }
+
     if not is_found[llama] { lost.push(llama) }
   }
 
@@ -60,6 +84,17 @@ pub fn stranded(ropes: [Rope], herd_size: Size) -> List<Size> {
 
 // A llama that hasn't been found yet, and is roped to the cart or to a llama that has.
 fn next_along(ropes: [Rope], is_found: [Bool]) -> Size? {
+  proved require every rope in ropes { rope.is_among(is_found.size) }
+  claim if result is some(next) {
+    next < is_found.size and not is_found[next] and any rope in ropes {
+      rope.is_tied_to(:llama(next)) and is_reached(rope.far_end(:llama(next)), is_found)
+    }
+  } else {
+    every rope in ropes {
+      is_reached(rope.one, is_found) == is_reached(rope.other, is_found)
+    }
+  }
+
   for rope in ropes {
     if is_reached(rope.one, is_found) == is_reached(rope.other, is_found) { continue }
     if rope.one is :llama(llama) and not is_found[llama] { return llama }

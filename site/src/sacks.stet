@@ -1,5 +1,6 @@
 // Where the sacks are, and how a llama that's over its limit shrugs them off.
 import ./corral { Corral, rope_count }
+import ./ropes { ropes_between }
 
 pub type Sacks {
   pub readonly loads: List<Int>,
@@ -27,24 +28,88 @@ pub spec fn Sacks.is_settled(self, corral: Corral) -> Bool {
 // Gives a llama one sack, and returns the cascade that follows, which may be empty.
 pub fn Sacks.hand_to(edit self, corral: Corral, llama: Size) -> List<Wave> {
   proved require @loads.size == corral.herd.size and llama < @loads.size
+  spec loaded = (old @loads).with_item_at(llama, (old @loads)[llama] + 1)
   claim @handed_out == old @handed_out + 1
   claim @is_settled(corral)
+  claim loaded == (if result.is_empty() { @loads } else { result[0].before.loads })
+  claim is_cascade(corral, result, self)
 
   @loads[llama] += 1
   @handed_out += 1
 
   var waves = List<Wave>()
-  loop {
-    shruggers = @overloaded(corral)
-    if shruggers.is_empty() { return waves }
-    waves.push(Wave { before: self, shruggers })
-    for shrugger in shruggers { @shrug(corral, shrugger) }
+  while @ripple(corral) is some(wave) {
+    invariant @loads.size == corral.herd.size and @handed_out == old @handed_out + 1
+    invariant loaded == (if waves.is_empty() { @loads } else { waves[0].before.loads })
+    invariant is_cascade(corral, waves, self)
+
+    waves.push(wave)
+  }
+
+  waves
+}
+
+// Each wave leads fairly to the next, and the last one to `end`.
+pub spec fn is_cascade(corral: Corral, waves: [Wave], end: Sacks) -> Bool {
+  every at, wave in waves {
+    wave.is_fair(corral, if at + 1 < waves.size { waves[at + 1].before } else { end })
   }
 }
 
+// The llamas that shrug are just those over their limits, and no other llama loses a sack.
+pub spec fn Wave.is_fair(self, corral: Corral, after: Sacks) -> Bool {
+  @before.loads.size == corral.herd.size
+    and after.loads.size == corral.herd.size
+    and every llama in 0..corral.herd.size {
+      is_over = @before.loads[llama] > corral.herd[llama].limit
+      @shruggers.has(llama) == is_over and (is_over or after.loads[llama] >= @before.loads[llama])
+    }
+}
+
+// Plays one wave, or returns none if no llama is over its limit.
+fn Sacks.ripple(edit self, corral: Corral) -> Wave? {
+  proved require @loads.size == corral.herd.size
+  claim @loads.size == corral.herd.size and @handed_out == old @handed_out
+  claim if result is some(wave) {
+    wave.before == old self and wave.is_fair(corral, self)
+  } else {
+    identical(self, old self) and @is_settled(corral)
+  }
+
+  shruggers = @overloaded(corral)
+  if shruggers.is_empty() { return none }
+
+  before = copy self
+  for at, shrugger in shruggers {
+    invariant @loads.size == corral.herd.size and @handed_out == before.handed_out
+    invariant every llama in 0..@loads.size {
+      shruggers[..at].has(llama) or @loads[llama] >= before.loads[llama]
+    }
+
+    @shrug(corral, shrugger)
+  }
+
+  Wave { before, shruggers }
+}
+
 fn Sacks.overloaded(self, corral: Corral) -> List<Size> {
+  proved require @loads.size == corral.herd.size
+  claim every llama in result { llama < @loads.size }
+  claim every llama in 0..@loads.size {
+    result.has(llama) == (@loads[llama] > corral.herd[llama].limit)
+  }
+
+  claim every later in 0..result.size {
+    every earlier in 0..later { result[earlier] < result[later] }
+  }
+
   var found = List<Size>()
   for llama, load in @loads {
+    invariant every other in found { other < llama }
+    invariant every other in 0..llama {
+      found.has(other) == (@loads[other] > corral.herd[other].limit)
+    }
+
     if load > corral.herd[llama].limit { found.push(llama) }
   }
 
@@ -55,8 +120,26 @@ fn Sacks.overloaded(self, corral: Corral) -> List<Size> {
 fn Sacks.shrug(edit self, corral: Corral, llama: Size) {
   proved require @loads.size == corral.herd.size and llama < @loads.size
   proved require @loads[llama] > corral.herd[llama].limit
+  claim @loads.size == corral.herd.size and @handed_out == old @handed_out
+  claim @loads[llama] == (old @loads)[llama] - rope_count(corral.ropes, llama)
+  claim @returned == old @returned + ropes_between(corral.ropes, :llama(llama), :cart)
+  claim every other in 0..@loads.size {
+    other == llama
+      or @loads[other]
+        == (old @loads)[other] + ropes_between(corral.ropes, :llama(llama), :llama(other))
+  }
 
-  for rope in corral.ropes {
+  for at, rope in corral.ropes {
+    invariant @loads.size == corral.herd.size and @handed_out == old @handed_out
+    invariant @loads.sum() + @returned == @handed_out
+    invariant @loads[llama] == (old @loads)[llama] - rope_count(corral.ropes[..at], llama)
+    invariant @returned == old @returned + ropes_between(corral.ropes[..at], :llama(llama), :cart)
+    invariant every other in 0..@loads.size {
+      other == llama
+        or @loads[other]
+          == (old @loads)[other] + ropes_between(corral.ropes[..at], :llama(llama), :llama(other))
+    }
+
     if not rope.is_tied_to(:llama(llama)) { continue }
     @loads[llama] -= 1
     match rope.far_end(:llama(llama)) {
