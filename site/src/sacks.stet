@@ -1,6 +1,8 @@
 // Where the sacks are, and how a llama that's over its limit shrugs them off.
 import ./corral { Corral, rope_count }
-import ./ropes { ropes_between }
+import ./ropes { Post, Rope, is_within, is_within_more, ropes_between }
+
+part lemmas/sacks
 
 pub type Sacks {
   pub readonly loads: List<Int>,
@@ -34,6 +36,9 @@ pub fn Sacks.hand_to(edit self, corral: Corral, llama: Size) -> List<Wave> {
   claim loaded == (if result.is_empty() { @loads } else { result[0].before.loads })
   claim is_cascade(corral, result, self)
 
+  // No cascade goes on for ever, which would hang the page.
+  claim terminates
+
   @loads[llama] += 1
   @handed_out += 1
 
@@ -42,7 +47,9 @@ pub fn Sacks.hand_to(edit self, corral: Corral, llama: Size) -> List<Wave> {
     invariant @loads.size == corral.herd.size and @handed_out == old @handed_out + 1
     invariant loaded == (if waves.is_empty() { @loads } else { waves[0].before.loads })
     invariant is_cascade(corral, waves, self)
+    decreases unrest(corral, @loads)
 
+    proof unrest_is_not_negative(corral, @loads, @loads.size)
     waves.push(wave)
   }
 
@@ -71,7 +78,9 @@ fn Sacks.ripple(edit self, corral: Corral) -> Wave? {
   proved require @loads.size == corral.herd.size
   claim @loads.size == corral.herd.size and @handed_out == old @handed_out
   claim if result is some(wave) {
-    wave.before == old self and wave.is_fair(corral, self)
+    wave.before == old self
+      and wave.is_fair(corral, self)
+      and unrest(corral, @loads) < unrest(corral, old @loads)
   } else {
     identical(self, old self) and @is_settled(corral)
   }
@@ -85,6 +94,8 @@ fn Sacks.ripple(edit self, corral: Corral) -> Wave? {
     invariant every llama in 0..@loads.size {
       shruggers[..at].has(llama) or @loads[llama] >= before.loads[llama]
     }
+
+    invariant unrest(corral, @loads) <= unrest(corral, before.loads) - at
 
     @shrug(corral, shrugger)
   }
@@ -129,7 +140,11 @@ fn Sacks.shrug(edit self, corral: Corral, llama: Size) {
         == (old @loads)[other] + ropes_between(corral.ropes, :llama(llama), :llama(other))
   }
 
+  claim unrest(corral, @loads) < unrest(corral, old @loads)
+
+  proof a_shrug_brings_relief(corral, llama)
   for at, rope in corral.ropes {
+    invariant unrest(corral, @loads) == unrest(corral, old @loads) - relief(corral, llama, at)
     invariant @loads.size == corral.herd.size and @handed_out == old @handed_out
     invariant @loads.sum() + @returned == @handed_out
     invariant @loads[llama] == (old @loads)[llama] - rope_count(corral.ropes[..at], llama)
@@ -141,10 +156,13 @@ fn Sacks.shrug(edit self, corral: Corral, llama: Size) {
     }
 
     if not rope.is_tied_to(:llama(llama)) { continue }
+    proof unrest_after_change(corral, @loads, llama, -1, @loads.size)
     @loads[llama] -= 1
-    match rope.far_end(:llama(llama)) {
-      :cart => @returned += 1
-      :llama(neighbor) => @loads[neighbor] += 1
+    if rope.far_end(:llama(llama)) is :llama(neighbor) {
+      proof unrest_after_change(corral, @loads, neighbor, 1, @loads.size)
+      @loads[neighbor] += 1
+    } else {
+      @returned += 1
     }
   }
 }
