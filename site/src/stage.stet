@@ -1,0 +1,94 @@
+// Where everything stands in the picture. On a wide screen the gate is on the left, and on a tall
+// one the corral is turned so that the gate is at the top.
+import ./rules/corral { Corral }
+import ./rules/ropes { Post }
+
+pub data Point { x: F64 = 0.0, y: F64 = 0.0 }
+pub Point is vector
+
+pub fn Point.distance_to(self, other: Point) -> F64 { (@x - other.x).hypot(@y - other.y) }
+
+// An SVG transform that puts a drawing's origin at this point.
+pub fn Point.translation(self) -> Text { "translate({@x.round()} {@y.round()})" }
+
+pub data Pen { left: F64, top: F64, right: F64, bottom: F64 }
+
+pub data Stage {
+  is_tall: Bool,
+  size: Point,
+  pen: Pen,
+  gate: Point,
+  herder: Point,
+  cart: Point,
+  llamas: List<Point>,
+}
+
+pub fn Stage.new(corral: Corral, is_tall: Bool) -> Stage {
+  cells = cells_of(corral)
+  if is_tall { tall_stage(cells) } else { wide_stage(cells) }
+}
+
+// Each post's column and row, counted from the first row that's in use. The cart's comes last.
+fn cells_of(corral: Corral) -> List<Point> {
+  spots = corral.posts().map(post => corral.spot(post))
+  first_row = spots.map(spot => spot.row).min() else corral.cart.row
+  spots.map(spot => Point { x: F64(spot.column), y: F64(spot.row - first_row) })
+}
+
+fn far_corner(cells: [Point]) -> Point {
+  var corner = Point {}
+  for cell in cells {
+    corner = Point { x: max(corner.x, cell.x), y: max(corner.y, cell.y) }
+  }
+
+  corner
+}
+
+fn wide_stage(cells: [Point]) -> Stage {
+  last = far_corner(cells)
+  column_width = if last.x <= 3.0 { 165.0 } else { 135.0 }
+  headroom = if last.y == 0.0 { 165.0 } else { 100.0 }
+  first = Point { x: 345.0, y: 125.0 + headroom }
+  pen = Pen {
+    left: 205.0,
+    top: 125.0,
+    right: first.x + last.x * column_width + 125.0,
+    bottom: first.y + last.y * 185.0 + max(headroom, 135.0),
+  }
+
+  points = cells.map(cell => first + Point { x: cell.x * column_width, y: cell.y * 185.0 })
+  gate = Point { x: pen.left, y: (pen.top + pen.bottom) / 2.0 }
+  Stage {
+    is_tall: false,
+    size: Point { x: pen.right + 50.0, y: pen.bottom + 28.0 },
+    pen,
+    gate,
+    herder: gate - Point { x: 45.0 },
+    cart: points[points.size - 1],
+    llamas: points[..points.size - 1],
+  }
+}
+
+fn tall_stage(cells: [Point]) -> Stage {
+  last = far_corner(cells)
+  first = Point { x: 320.0 - last.y * 95.0, y: 275.0 }
+  pen = Pen { left: 18.0, top: 150.0, right: 622.0, bottom: first.y + last.x * 122.0 + 130.0 }
+  points = cells.map(cell => first + Point { x: cell.y * 190.0, y: cell.x * 122.0 })
+  gate = Point { x: 320.0, y: pen.top }
+  Stage {
+    is_tall: true,
+    size: Point { x: 640.0, y: pen.bottom + 24.0 },
+    pen,
+    gate,
+    herder: gate - Point { y: 50.0 },
+    cart: points[points.size - 1],
+    llamas: points[..points.size - 1],
+  }
+}
+
+pub fn Stage.place(self, post: Post) -> Point {
+  match post {
+    :cart => @cart
+    :llama(llama) => @llamas[llama]
+  }
+}
