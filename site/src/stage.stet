@@ -46,8 +46,8 @@ fn far_corner(cells: [Point]) -> Point {
 
 fn wide_stage(cells: [Point]) -> Stage {
   last = far_corner(cells)
-  column_width = if last.x <= 3.0 { 165.0 } else { 135.0 }
-  headroom = if last.y == 0.0 { 165.0 } else { 100.0 }
+  column_width = if last.x <= 4.0 { 185.0 } else { 170.0 }
+  headroom = if last.y == 0.0 { 165.0 } else { 112.0 }
   first = Point { x: 345.0, y: 125.0 + headroom }
   pen = Pen {
     left: 205.0,

@@ -5,7 +5,7 @@
 .snow { fill: light-dark(#fdfcff, #b9b6dc) }
 .foothills { fill: light-dark(#9fa56b, #38474a) }
 .plain { fill: light-dark(#bfbb6b, #45564a) }
-.earth { fill: light-dark(#e6c994, #7b6759) }
+.earth { fill: var(--earth) }
 .flower { fill: light-dark(#d9486b, #c684a5) }
 
 .tussock {

@@ -1,0 +1,17 @@
+.cart { stroke: var(--ink); stroke-width: 2; stroke-linecap: round; stroke-linejoin: round }
+.shadow { fill: #0002; stroke: none }
+.prop { stroke-width: 6 }
+.boards { fill: #2f8f9d }
+.seams { stroke: #1f6872 }
+.rail { fill: #d9483b }
+.wheel { fill: #f0c05a; stroke-width: 4.5 }
+
+.count {
+  fill: light-dark(var(--ink), #fff6e4);
+  stroke: var(--earth);
+  stroke-width: 5;
+  paint-order: stroke;
+  font-size: var(--label-size);
+  font-weight: 700;
+  text-anchor: middle;
+}

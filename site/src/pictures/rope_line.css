@@ -1,0 +1,4 @@
+.rope { fill: none; pointer-events: none }
+.edge { stroke: var(--ink); stroke-width: 9; stroke-linecap: round }
+.strands { stroke: #fff0cf; stroke-width: 5.5; stroke-linecap: round }
+.twist { stroke: #d9483b; stroke-width: 5.5; stroke-dasharray: 6 7 }
