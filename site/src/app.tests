@@ -1,7 +1,46 @@
 import test_tabs { css, open_tab }
+import ./playing { drawn_loads, give, shown }
 
-test "the page shows the first corral" with test_tabs {
+with test_tabs
+
+test "the page opens on the first corral" {
   tab = open_tab("/")
-  expect tab.texts(css(".request")) == ["Dolly wants 2", "Paco wants 1"]
-  expect tab.count(css(".missing-sack")) == 3 and tab.count(css(".rope")) == 2
+  expect shown(tab, ".request") == "Dolly wants 2 | Paco wants 1"
+  expect tab.count(css(".missing-sack")) == 3 and tab.count(css(".slot")) == 4
+  expect shown(tab, ".moves") == "0 moves · par 3"
+  expect tab.attribute("Paco", "aria-description")
+    == "Has 0, wants 1, limit 2. Roped to Dolly and the cart."
+}
+
+test "a llama carries sacks up to its limit, and then shrugs one onto its neighbor" {
+  tab = open_tab("/")
+  give(tab, "Dolly Dolly")
+  expect drawn_loads(tab, "Dolly Paco") == [2, 0]
+  expect shown(tab, ".request") == "Dolly has 2 ✓ | Paco wants 1"
+  expect tab.count(css(".tag .sack")) == 2 and tab.count(css(".slot")) == 2
+
+  give(tab, "Dolly")
+  expect drawn_loads(tab, "Dolly Paco") == [2, 1]
+  expect shown(tab, ".ledger") == "3 on llamas + 0 in the cart = 3 handed out"
+  expect shown(tab, ".news") == "Dolly got a sack. Dolly shrugged."
+}
+
+test "pressing a llama that's out of reach costs nothing, and the herder says why" {
+  tab = open_tab("/")
+  give(tab, "Paco")
+  expect shown(tab, ".remark") == "I can't reach Paco from the gate, only Dolly."
+  expect shown(tab, ".moves") == "0 moves · par 3"
+}
+
+test "a press too many can't spoil a herd that's ready" {
+  tab = open_tab("/")
+  give(tab, "Dolly Dolly Dolly Dolly")
+  expect shown(tab, ".moves") == "3 moves · par 3"
+}
+
+test "Enter and Space each add a sack" {
+  tab = open_tab("/")
+  tab.press_in("Dolly", "enter")
+  tab.press("space")
+  expect shown(tab, ".moves") == "2 moves · par 3"
 }

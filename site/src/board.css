@@ -7,3 +7,5 @@
   user-select: none;
   -webkit-user-select: none;
 }
+
+.tall { --label-size: 20px }

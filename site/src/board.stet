@@ -1,35 +1,45 @@
 // The corral, with everyone in it.
+import ./animals { Animal }
 import ./curve { Curve }
 import ./pictures/cart { Cart }
 import ./pictures/herder { Herder }
-import ./pictures/llama_figure { LlamaFigure, mood_of }
-import ./pictures/load_tag { LoadTag }
 import ./pictures/rope_line { RopeLine }
 import ./pictures/scenery { Scenery }
-import ./rules/game { Game }
+import ./session
 import ./stage { Stage }
 
-pub view Board(game: Game) {
-  live stage = Stage(game.corral, false)
+var is_tall = is_window_tall()
+
+task follow_window {
+  loop {
+    await Window.wait_for(["resize"])
+    @is_tall = is_window_tall()
+  }
+}
+
+fn is_window_tall() -> Bool {
+  (width, height) = Window.size()
+  height > width
+}
+
+pub view Board() {
+  live stage = Stage(session.puzzle.corral, @is_tall)
 
   <svg
     class="board"
+    class.tall={@is_tall}
     viewBox="0 0 {@stage.size.x} {@stage.size.y}"
     role="group"
     aria-label="The corral"
   >
     <Scenery stage={@stage}/>
     <g transform={@stage.herder.translation()}><Herder/></g>
-    for at, rope in game.corral.ropes key at {
+    for at, rope in session.attempt.corral.ropes key at {
       <RopeLine curve={Curve(@stage.place(rope.one), @stage.place(rope.other))}/>
     }
-    <g transform={@stage.cart.translation()}><Cart returned={game.sacks.returned}/></g>
-    for at, llama in game.corral.herd key at {
-      load = game.sacks.loads[at]
-      <g transform={@stage.llamas[at].translation()}>
-        <LlamaFigure load={load} wants={llama.wants} mood={mood_of(llama, load)} look={at}/>
-        <LoadTag llama={llama} load={load}/>
-      </g>
+    <g transform={@stage.cart.translation()}><Cart returned={session.sacks.returned}/></g>
+    for at, llama in session.attempt.corral.herd key at {
+      <Animal at={at} llama={llama} place={@stage.llamas[at]}/>
     }
   </svg>
 }

@@ -1,0 +1,19 @@
+.post { outline: none; -webkit-tap-highlight-color: transparent }
+.at-gate { cursor: pointer }
+.halo { fill: transparent; stroke-width: 4; transition: fill 0.15s }
+.post:focus-visible .halo { stroke: var(--foreground) }
+
+.plus circle { fill: var(--gold); stroke: var(--ink); stroke-width: 2.5 }
+.plus path { stroke: var(--ink); stroke-width: 4; stroke-linecap: round }
+
+@media (hover: hover) {
+  .at-gate:hover .halo { fill: #fff4 }
+}
+
+@media (prefers-reduced-motion: no-preference) {
+  .plus circle { animation: beckon 0.9s ease-in-out infinite alternate }
+}
+
+@keyframes beckon {
+  to { scale: 1.15 }
+}
