@@ -1,6 +1,7 @@
 // The llamas on the board, as buttons.
 import ./pictures/llama_figure { LlamaFigure, mood_of }
 import ./pictures/load_tag { LoadTag }
+import ./playback
 import ./remarks { describe }
 import ./rules/llama { Llama }
 import ./session
@@ -8,6 +9,7 @@ import ./stage { Point }
 
 pub view Animal(at: Size, llama: Llama, place: Point) {
   live load = session.sacks.loads[at]
+  live on_back = @load - playback.tossed_by(at)
 
   fn press() { session.add_sack(at) }
 
@@ -24,8 +26,8 @@ pub view Animal(at: Size, llama: Llama, place: Point) {
     on.keydown.space.prevent={press()}
   >
     <rect class="halo" x="-58" y="-104" width="116" height="186" rx="40"/>
-    <LlamaFigure load={@load} wants={llama.wants} mood={mood_of(llama, @load)} look={at}/>
-    <LoadTag llama={llama} load={@load}/>
+    <LlamaFigure load={@on_back} wants={llama.wants} mood={mood_of(llama, @load)} look={at}/>
+    <LoadTag llama={llama} load={@on_back}/>
     if llama.is_at_gate() and not session.attempt.is_won() {
       <g class="plus" transform="translate(-70 6)">
         <circle r="16"/>

@@ -1,8 +1,10 @@
 // The corral, with everyone in it.
 import ./animals { Animal }
 import ./curve { Curve }
+import ./flights { Flights }
 import ./pictures/cart { Cart }
 import ./pictures/herder { Herder }
+import ./pictures/outcry { Outcry }
 import ./pictures/rope_line { RopeLine }
 import ./pictures/scenery { Scenery }
 import ./session
@@ -41,5 +43,16 @@ pub view Board() {
     for at, llama in session.attempt.corral.herd key at {
       <Animal at={at} llama={llama} place={@stage.llamas[at]}/>
     }
+    <Outcries stage={@stage}/>
+    <Flights stage={@stage}/>
   </svg>
+}
+
+view Outcries(stage: Stage) {
+  sacks = session.sacks
+
+  for at, llama in session.attempt.corral.herd key at {
+    if sacks.loads[at] <= llama.limit { continue }
+    <g transform={stage.llamas[at].translation()}><Outcry choice={at + sacks.handed_out}/></g>
+  }
 }

@@ -30,8 +30,7 @@ pub fn cascade_report(corral: Corral, llama: Size, waves: [Wave]) -> Text {
 // All that the picture shows about one llama.
 pub fn describe(corral: Corral, at: Size, load: Int) -> Text {
   llama = corral.herd[at]
-  own_ropes = corral.ropes.filter(rope => rope.is_tied_to(:llama(at)))
-  partners = own_ropes.map(rope => name_of(corral, rope.far_end(:llama(at))))
+  partners = corral.roped_to(at).map(post => name_of(corral, post))
   "Has {load}, wants {llama.wants}, limit {llama.limit}. Roped to {listed(partners)}."
     + (if llama.is_at_gate() { " At the gate." } else { "" })
 }

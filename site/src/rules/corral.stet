@@ -105,3 +105,8 @@ pub fn Corral.spot(self, post: Post) -> Spot { spot_of(@cart, @herd, post) }
 pub fn Corral.posts(self) -> List<Post> {
   List.filled_by(@herd.size, llama => Post.llama(llama)) + [Post.cart]
 }
+
+pub fn Corral.roped_to(self, llama: Size) -> List<Post> {
+  own_ropes = @ropes.filter(rope => rope.is_tied_to(:llama(llama)))
+  own_ropes.map(rope => rope.far_end(:llama(llama)))
+}
