@@ -12,8 +12,13 @@
 
 @media (prefers-reduced-motion: no-preference) {
   .plus circle { animation: beckon 0.9s ease-in-out infinite alternate }
+  .dancing { animation: hop 0.3s ease-out 12 alternate }
 }
 
 @keyframes beckon {
   to { scale: 1.15 }
+}
+
+@keyframes hop {
+  to { translate: 0 -20px }
 }

@@ -26,7 +26,9 @@ pub view Animal(at: Size, llama: Llama, place: Point) {
     on.keydown.space.prevent={press()}
   >
     <rect class="halo" x="-58" y="-104" width="116" height="186" rx="40"/>
-    <LlamaFigure load={@on_back} wants={llama.wants} mood={mood_of(llama, @load)} look={at}/>
+    <g class.dancing={session.is_celebrating} style.animation-delay="{llama.spot.column * 90}ms">
+      <LlamaFigure load={@on_back} wants={llama.wants} mood={mood_of(llama, @load)} look={at}/>
+    </g>
     <LoadTag llama={llama} load={@on_back}/>
     if llama.is_at_gate() and not session.attempt.is_won() {
       <g class="plus" transform="translate(-70 6)">

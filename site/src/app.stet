@@ -5,9 +5,10 @@ import ./session
 
 view Page() {
   <div class="game">
+    <title>"{session.puzzle.title} · One Sack Too Many"</title>
     <header>
       <h1>"One Sack Too Many"</h1>
-      <h2>{session.puzzle.title}</h2>
+      <hgroup><p>{session.open_at.caption()}</p><h2>{session.puzzle.title}</h2></hgroup>
     </header>
     <main><Board/></main>
     <Panel/>

@@ -9,8 +9,9 @@
 
 p { margin: 0 }
 
-/* The speech keeps one height, so that the corral doesn't jump under the pointer as it changes. */
-.speech { display: flex; flex: 1 1 30rem; align-items: center; gap: 0.75rem; min-height: 3.5rem }
+/* The message keeps one height, so that the corral doesn't jump under the pointer as it changes. */
+.message { display: grid; flex: 1 1 30rem; align-items: center; min-height: 3.5rem }
+.speech { display: flex; align-items: center; gap: 0.75rem }
 .speech svg { flex: none; width: 3rem }
 .remark { max-width: 40rem; font: 1.15rem / 1.3 var(--font-heading) }
 

@@ -1,10 +1,14 @@
 // The strip under the corral, with the herder's words and the score.
 import ./pictures/herder { HerderFace }
 import ./session
+import ./victory { Victory }
 
 pub view Panel() {
   <footer class="panel">
-    <Speech/>
+    <div class="message" role="status">
+      if session.is_celebrating { <Victory/> } else { <Speech/> }
+    </div>
+    <p class="news sr-only" aria-live="polite">{session.news}</p>
     <Tally/>
   </footer>
 }
@@ -12,10 +16,7 @@ pub view Panel() {
 view Speech() {
   <div class="speech">
     <svg viewBox="-34 -94 68 72" aria-hidden="true"><HerderFace/></svg>
-    <p class="remark" role="status">
-      {session.remark.words(session.puzzle, session.attempt.corral)}
-    </p>
-    <p class="news sr-only" aria-live="polite">{session.news}</p>
+    <p class="remark">{session.remark.words(session.puzzle, session.attempt.corral)}</p>
   </div>
 }
 

@@ -1,12 +1,19 @@
 // The game that's being played, and everything that a player can do to it.
+import router
+import storage
 import ./beats { beats_of }
+import ./destination { Destination, corral_numbered }
 import ./playback
 import ./remarks { Remark, cascade_report }
 import ./rules/game { Game }
-import ./rules/trail { trail }
+import ./rules/scores { Scores }
 
-pub var puzzle = trail[0]
-pub var attempt = Game(trail[0].corral)
+live saved_scores = storage.slot("scores", Scores {})
+pub live best = @saved_scores.value
+
+pub var open_at = addressed()
+pub live puzzle = @open_at.puzzle()
+pub var attempt = Game(@puzzle.corral)
 pub var remark = Remark.advice
 
 // What the latest move did, which is only for screen readers.
@@ -14,6 +21,35 @@ pub var news = ""
 
 // The sacks as they're shown, which lag behind the game while a cascade plays.
 pub live sacks = if playback.showing is some(showing) { showing.beat.sacks } else { @attempt.sacks }
+
+pub live is_celebrating = @attempt.is_won() and playback.showing is none
+
+// An address that names no corral leads to the first one that's still to do.
+fn addressed() -> Destination {
+  corral_numbered(router.query("corral") else "") else :corral(@best.first_unfinished() else 0)
+}
+
+task follow_address {
+  restart on router.url
+
+  wanted = addressed()
+  router.replace(wanted.address())
+  if wanted == @open_at { return }
+  @open_at = wanted
+  @attempt = Game(@puzzle.corral)
+  clear_the_air()
+}
+
+fn clear_the_air() {
+  playback.skip_to_end()
+  @remark = :advice
+  @news = ""
+}
+
+fn save_score() {
+  (title, moves) = (copy @puzzle.title, @attempt.moves)
+  @saved_scores.change(it => it.record(title, moves))
+}
 
 pub fn add_sack(llama: Size) {
   if @attempt.is_won() { return }
@@ -26,4 +62,5 @@ pub fn add_sack(llama: Size) {
   @remark = :advice
   @news = cascade_report(@attempt.corral, llama, waves)
   playback.play(beats_of(@attempt.corral, before, llama, waves))
+  if @attempt.is_won() { save_score() }
 }

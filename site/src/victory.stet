@@ -1,0 +1,26 @@
+// What takes the place of the herder's advice once the herd is loaded.
+import icons { Icon }
+import ./pictures/rating { Rating }
+import ./rules/game { stars }
+import ./session
+
+pub view Victory() {
+  (moves, par) = (session.attempt.moves, session.puzzle.par)
+
+  <div class="victory">
+    <span class="stars"><Rating stars={stars(moves, par)}/></span>
+    <div>
+      <strong>"Ready for the trail!"</strong>
+      <span class="verdict">
+        if moves <= par {
+          "Nobody could do it in fewer moves."
+        } else {
+          "It can be done in {par} moves."
+        }
+      </span>
+    </div>
+    <a class="button primary" href={session.open_at.next().address()} autofocus>
+      "Next corral" <Icon name={icons.arrow_right}/>
+    </a>
+  </div>
+}
