@@ -18,4 +18,4 @@ header {
 h1 { margin: 0; color: var(--primary-text); font-size: 1.35rem; font-weight: 700 }
 hgroup { display: block; text-align: center }
 hgroup p { margin: 0; font-size: 0.7rem; letter-spacing: 0.08em; text-transform: uppercase }
-h2 { margin: 0; font-size: 1.25rem; font-weight: 700; line-height: 1.15 }
+h2 { margin: 0; font: 700 1.3rem / 1.15 var(--font-heading) }

@@ -4,7 +4,7 @@ import ./panel { Panel }
 import ./session
 
 view Page() {
-  <div class="game">
+  <div class="game" on.keydown.escape={session.put_back()}>
     <title>"{session.puzzle.title} · One Sack Too Many"</title>
     <header>
       <h1>"One Sack Too Many"</h1>

@@ -1,12 +1,11 @@
 // The corral, with everyone in it.
-import ./animals { Animal }
-import ./curve { Curve }
 import ./flights { Flights }
-import ./pictures/cart { Cart }
+import ./grip
 import ./pictures/herder { Herder }
 import ./pictures/outcry { Outcry }
-import ./pictures/rope_line { RopeLine }
 import ./pictures/scenery { Scenery }
+import ./posts { CartButton, LlamaButton }
+import ./rigging { Knots, Ropes }
 import ./session
 import ./stage { Stage }
 
@@ -33,16 +32,20 @@ pub view Board() {
     viewBox="0 0 {@stage.size.x} {@stage.size.y}"
     role="group"
     aria-label="The corral"
+    on.pointermove={grip.follow(event, @stage)}
+    on.pointerup={grip.release(event, @stage)}
+    on.pointercancel={grip.cancel()}
   >
-    <Scenery stage={@stage}/>
-    <g transform={@stage.herder.translation()}><Herder/></g>
-    for at, rope in session.attempt.corral.ropes key at {
-      <RopeLine curve={Curve(@stage.place(rope.one), @stage.place(rope.other))}/>
-    }
-    <g transform={@stage.cart.translation()}><Cart returned={session.sacks.returned}/></g>
+    <g on.pointerdown={grip.cancel()}>
+      <Scenery stage={@stage}/>
+      <g transform={@stage.herder.translation()}><Herder/></g>
+    </g>
+    <Ropes stage={@stage}/>
     for at, llama in session.attempt.corral.herd key at {
-      <Animal at={at} llama={llama} place={@stage.llamas[at]}/>
+      <LlamaButton at={at} llama={llama} place={@stage.llamas[at]}/>
     }
+    <CartButton place={@stage.cart}/>
+    if not session.attempt.is_won() { <Knots stage={@stage}/> }
     <Outcries stage={@stage}/>
     <Flights stage={@stage}/>
   </svg>

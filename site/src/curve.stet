@@ -1,13 +1,21 @@
 // The line that a slack rope takes between two points.
-import ./stage { Point }
+import ./rules/ropes { Post }
+import ./stage { Point, Stage }
 
 pub data Curve { start: Point, bend: Point, end: Point }
 
 // A rope sags a little. One that runs straight down the screen swings out to the side, so that it
 // shows between one llama's tag and the next one's head.
-pub fn Curve.new(start: Point, end: Point) -> Curve {
-  slack = if start.x == end.x { Point { x: 165.0 } } else { Point { y: 20.0 } }
+pub fn Curve.between(stage: Stage, from: Post, to: Post) -> Curve {
+  (start, end) = (stage.place(from), stage.place(to))
+  outward = if start.x < stage.size.x / 2.0 { -1.0 } else { 1.0 }
+  slack = if start.x == end.x { Point { x: 165.0 * outward } } else { Point { y: 20.0 } }
   Curve { start, bend: (start + end) / 2.0 + slack, end }
+}
+
+// A rope that's untied at one end droops more.
+pub fn Curve.loose(start: Point, end: Point) -> Curve {
+  Curve { start, bend: (start + end) / 2.0 + Point { y: 60.0 }, end }
 }
 
 pub fn Curve.path(self) -> Text {

@@ -13,3 +13,9 @@ pub fn shown(tab: BrowserTab, selector: Str) -> Text { tab.texts(css(selector)).
 pub fn drawn_loads(tab: BrowserTab, names: Str) -> List<Int> {
   names.words().list().map(name => tab.count(css("[aria-label={name}] .figure .sack")))
 }
+
+// Presses a knot, such as "Paco, from Dolly", and then its new post.
+pub fn retie(tab: BrowserTab, knot: Str, to: Str) {
+  tab.click("Knot at {knot}")
+  tab.click(to)
+}

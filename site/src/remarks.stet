@@ -1,10 +1,10 @@
 // What the herder says.
-import ./rules/corral { Corral }
+import ./rules/corral { Corral, Refusal }
 import ./rules/puzzle { Puzzle }
 import ./rules/ropes { Post }
 import ./rules/sacks { Wave }
 
-pub type Remark = advice | out_of_reach(Size)
+pub type Remark = advice | out_of_reach(Size) | holding | no_takers | refused(Refusal)
 
 pub fn Remark.words(self, puzzle: Puzzle, corral: Corral) -> Text {
   match self {
@@ -13,6 +13,35 @@ pub fn Remark.words(self, puzzle: Puzzle, corral: Corral) -> Text {
       in_reach = corral.herd.filter(other => other.is_at_gate()).map(other => other.name)
       "I can't reach {corral.herd[llama].name} from the gate, only {listed(in_reach)}."
     }
+    :holding => "Where shall I tie it? Anyone who can take it is ringed in green."
+    :no_takers => "Nobody can take this end just now. Try someone, and I'll tell you why."
+    :refused(refusal) => excuse(refusal, corral)
+  }
+}
+
+fn excuse(refusal: Refusal, corral: Corral) -> Text {
+  match refusal {
+    :no_such_knot => "I can't find that knot."
+    :too_far => "That rope won't stretch so far. It only reaches the neighbors of its other end."
+    :already_roped => "Those two are roped together already."
+    :strands(llamas) => {
+      names = llamas.map(llama => corral.herd[llama].name)
+      "No! That would leave {listed(names)} with no rope path to the cart."
+    }
+    :too_many_ropes(at) => {
+      llama = corral.herd[at]
+      "With a limit of {llama.limit}, {llama.name} could never shrug a sack along {llama.limit + 2} ropes."
+    }
+  }
+}
+
+// Whether the remark is about harm to this post.
+pub fn Remark.worries_about(self, post: Post) -> Bool {
+  :llama(llama) = post else return false
+  match self {
+    :refused(:strands(llamas)) => llamas.has(llama)
+    :refused(:too_many_ropes(crowded)) => crowded == llama
+    else => false
   }
 }
 

@@ -4,8 +4,10 @@ import storage
 import ./beats { beats_of }
 import ./destination { Destination, corral_numbered }
 import ./playback
-import ./remarks { Remark, cascade_report }
+import ./remarks { Remark, cascade_report, name_of }
+import ./rules/corral { Retying }
 import ./rules/game { Game }
+import ./rules/ropes { Knot, Post }
 import ./rules/scores { Scores }
 
 live saved_scores = storage.slot("scores", Scores {})
@@ -15,6 +17,9 @@ pub var open_at = addressed()
 pub live puzzle = @open_at.puzzle()
 pub var attempt = Game(@puzzle.corral)
 pub var remark = Remark.advice
+
+// The knot in the player's hand. Its rope stays as it was until the knot is tied somewhere else.
+pub var held: Knot? = none
 
 // What the latest move did, which is only for screen readers.
 pub var news = ""
@@ -42,6 +47,7 @@ task follow_address {
 
 fn clear_the_air() {
   playback.skip_to_end()
+  @held = none
   @remark = :advice
   @news = ""
 }
@@ -51,7 +57,11 @@ fn save_score() {
   @saved_scores.change(it => it.record(title, moves))
 }
 
-pub fn add_sack(llama: Size) {
+pub fn press(post: Post) {
+  if @held is not none { tie_to(post) } else if post is :llama(llama) { add_sack(llama) }
+}
+
+fn add_sack(llama: Size) {
   if @attempt.is_won() { return }
   before = copy @attempt.sacks
   waves = @attempt.add_sack(llama) else {
@@ -63,4 +73,37 @@ pub fn add_sack(llama: Size) {
   @news = cascade_report(@attempt.corral, llama, waves)
   playback.play(beats_of(@attempt.corral, before, llama, waves))
   if @attempt.is_won() { save_score() }
+}
+
+pub fn pick_up(knot: Knot) {
+  @held = knot
+  @remark = if @attempt.corral.posts().any(post => can_tie_to(post)) {
+    :holding
+  } else {
+    :no_takers
+  }
+}
+
+pub fn put_back() {
+  if @held.take() is not none { @remark = :advice }
+}
+
+pub fn can_tie_to(post: Post) -> Bool {
+  knot = @held else return false
+  var trial = copy @attempt.corral
+  trial.retie(Retying { rope: knot.rope, from: knot.post, to: post }) is none
+}
+
+pub fn tie_to(post: Post) {
+  knot = @held else return
+  put_back()
+  if @attempt.corral.ropes[knot.rope].is_tied_to(post) { return }
+
+  if @attempt.retie(Retying { rope: knot.rope, from: knot.post, to: post }) is some(refusal) {
+    @remark = :refused(refusal)
+    return
+  }
+
+  clear_the_air()
+  @news = "The rope is now tied to {name_of(@attempt.corral, post)}."
 }

@@ -3,6 +3,9 @@
 import ./rules/corral { Corral }
 import ./rules/ropes { Post }
 
+// This is under half the distance between any two posts.
+const drop_radius = 105.0
+
 pub data Point { x: F64 = 0.0, y: F64 = 0.0 }
 pub Point is vector
 
@@ -46,7 +49,7 @@ fn far_corner(cells: [Point]) -> Point {
 
 fn wide_stage(cells: [Point]) -> Stage {
   last = far_corner(cells)
-  column_width = if last.x <= 4.0 { 185.0 } else { 170.0 }
+  column_width = if last.y == 0.0 { 125.0 } else if last.x <= 4.0 { 185.0 } else { 175.0 }
   headroom = if last.y == 0.0 { 165.0 } else { 112.0 }
   first = Point { x: 345.0, y: 125.0 + headroom }
   pen = Pen {
@@ -91,4 +94,16 @@ pub fn Stage.place(self, post: Post) -> Point {
     :cart => @cart
     :llama(llama) => @llamas[llama]
   }
+}
+
+// The post that a knot would be tied to, if it were dropped here.
+pub fn Stage.post_at(self, point: Point) -> Post? {
+  if point.distance_to(@cart) < drop_radius { return :cart }
+  :llama(try @llamas.find_where(place => point.distance_to(place) < drop_radius))
+}
+
+// The point of the stage that's under a pixel, when the stage is fitted and centered in a frame.
+pub fn Stage.point_under(self, pixel: Point, frame: Point) -> Point {
+  scale = min(frame.x / @size.x, frame.y / @size.y)
+  (pixel - frame / 2.0) / scale + @size / 2.0
 }

@@ -7,6 +7,9 @@ pub type Post = cart | llama(Size)
 // A rope has no direction, so it doesn't matter which end is which.
 pub data Rope { one: Post, other: Post }
 
+// One end of one of a corral's ropes.
+pub data Knot { rope: Size, post: Post }
+
 // Whether this post is there, in a herd of this size.
 pub fn Post.is_among(self, herd_size: Size) -> Bool {
   match self {

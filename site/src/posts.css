@@ -1,13 +1,16 @@
 .post { outline: none; -webkit-tap-highlight-color: transparent }
-.at-gate { cursor: pointer }
+.loadable, .welcoming { cursor: pointer }
 .halo { fill: transparent; stroke-width: 4; transition: fill 0.15s }
+.welcoming .halo { fill: #c9f5d366; stroke: var(--ready); stroke-dasharray: 10 8 }
+.troubled .halo { fill: #ff9a9066; stroke: var(--alarm) }
 .post:focus-visible .halo { stroke: var(--foreground) }
 
 .plus circle { fill: var(--gold); stroke: var(--ink); stroke-width: 2.5 }
 .plus path { stroke: var(--ink); stroke-width: 4; stroke-linecap: round }
 
 @media (hover: hover) {
-  .at-gate:hover .halo { fill: #fff4 }
+  .loadable:hover .halo { fill: #fff4 }
+  .welcoming:hover .halo { fill: #c9f5d3cc }
 }
 
 @media (prefers-reduced-motion: no-preference) {

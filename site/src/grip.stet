@@ -1,0 +1,59 @@
+// Follows the pointer while it holds a knot. A knot can be dragged to its new post, or pressed once
+// and carried there.
+import ./rules/ropes { Knot }
+import ./session
+import ./stage { Point, Stage }
+
+// A press that moves fewer pixels than this isn't a drag.
+const wobble = 10.0
+
+data Press { pointer_id: Int, start: Point }
+
+var press: Press? = none
+
+// Where the loose end is on the stage, once the pointer has moved it.
+pub var loose_end: Point? = none
+
+pub fn toggle(knot: Knot) {
+  (@press, @loose_end) = (none, none)
+  if session.held == knot { session.put_back() } else { session.pick_up(knot) }
+}
+
+pub fn take_by_pointer(knot: Knot, event: PointerEvent) {
+  if event.button != 0 { return }
+  toggle(knot)
+  @press = Press { pointer_id: event.id, start: on_screen(event) }
+}
+
+// The events here and below are the board's own.
+pub fn follow(event: PointerEvent, stage: Stage) {
+  if session.held is none { return }
+  if @press is some(press) {
+    if press.pointer_id != event.id { return }
+    if @loose_end is none and press.start.distance_to(on_screen(event)) < wobble { return }
+  }
+
+  @loose_end = on_stage(event, stage)
+}
+
+pub fn release(event: PointerEvent, stage: Stage) {
+  if @press?.pointer_id != event.id { return }
+  @press = none
+  if @loose_end is none { return }
+  if stage.post_at(on_stage(event, stage)) is some(post) {
+    session.tie_to(post)
+  } else {
+    session.put_back()
+  }
+}
+
+pub fn cancel() {
+  @press = none
+  session.put_back()
+}
+
+fn on_screen(event: PointerEvent) -> Point { Point { x: event.client_x, y: event.client_y } }
+
+fn on_stage(event: PointerEvent, stage: Stage) -> Point {
+  stage.point_under(Point { x: event.x, y: event.y }, Point { x: event.width, y: event.height })
+}

@@ -1,0 +1,108 @@
+import test_tabs { BrowserTab, css, open_tab }
+import ./curve { Curve }
+import ./playing { drawn_loads, give, retie, shown }
+import ./rules/trail { trail }
+
+with test_tabs
+
+const pisco_knot = "Knot at the cart, from Pisco"
+
+fn open_new_knot() -> BrowserTab { open_tab("/?corral=5") }
+
+fn expect_untouched(tab: BrowserTab) {
+  expect tab.count(css(".held")) == 0 and tab.is_visible(pisco_knot)
+  expect shown(tab, ".moves") == "0 moves · par 3"
+}
+
+test "a knot is retied by pressing it and then a llama, and sacks follow the new rope" {
+  tab = open_new_knot()
+  give(tab, "Dolly")
+  tab.click(pisco_knot)
+  expect tab.count(css(".held")) == 1 and tab.name_of(css(".welcoming")) == "Dolly"
+  tab.click("Dolly")
+  expect shown(tab, ".moves") == "2 moves · par 3"
+  expect drawn_loads(tab, "Dolly Pisco Yapa") == [2, 0, 1]
+
+  give(tab, "Dolly")
+  expect drawn_loads(tab, "Dolly Pisco Yapa") == [1, 1, 2]
+  expect tab.is_visible("Ready for the trail!") and tab.count(css(".knot")) == 0
+}
+
+test "a knot can be dragged, in a window of any shape" {
+  tab = open_new_knot()
+  (width, height) = each((1280, 800), (1800, 600), (390, 800))
+  tab.resize(width, height)
+  tab.drag(pisco_knot, "Dolly")
+  expect tab.is_visible("Knot at Dolly, from Pisco")
+  expect shown(tab, ".moves") == "1 move · par 3"
+}
+
+test "a knot can be retied from the keyboard" {
+  tab = open_new_knot()
+  tab.press_in(pisco_knot, "enter")
+  tab.press_in("Dolly", "enter")
+  expect shown(tab, ".news") == "The rope is now tied to Dolly."
+}
+
+test "a retying that strands llamas is refused, and they're named and ringed" {
+  tab = open_tab("/?corral=6")
+  retie(tab, "the cart, from Inti", "Luna")
+  expect shown(tab, ".remark")
+    == "No! That would leave Paco, Luna, Inti and Mote with no rope path to the cart."
+  expect tab.count(css(".troubled")) == 4
+
+  retie(tab, "Mote, from Inti", "Luna")
+  expect tab.name_of(css(".troubled")) == "Mote"
+  expect shown(tab, ".moves") == "0 moves · par 4"
+}
+
+test "Escape, a second press, or either of the rope's own posts, puts a knot back" {
+  tab = open_new_knot()
+  tab.click(pisco_knot)
+  way_out = each("escape", pisco_knot, "Pisco", "The cart")
+  if way_out == "escape" { tab.press(way_out) } else { tab.click(way_out) }
+  expect_untouched(tab)
+}
+
+test "a knot that's dropped on the ground goes back" {
+  tab = open_new_knot()
+  tab.hover(pisco_knot)
+  tab.pointer_down()
+  tab.point_at(css(".board"), 60.0, 200.0)
+  tab.pointer_up()
+  expect_untouched(tab)
+}
+
+test "Escape in the middle of a drag neither ties the rope nor adds a sack" {
+  tab = open_new_knot()
+  dolly = Stage(trail[4].corral, false).llamas[0]
+  tab.hover(pisco_knot)
+  tab.pointer_down()
+  tab.point_at(css(".board"), dolly.x, dolly.y)
+  tab.press("escape")
+  tab.pointer_up()
+  expect_untouched(tab)
+}
+
+test "a finger can tap a knot and then a llama" {
+  tab = open_new_knot()
+  tab.resize(390, 800)
+  tab.tap(pisco_knot)
+  tab.tap("Dolly")
+  expect tab.is_visible("Knot at Dolly, from Pisco")
+}
+
+test "a finger's drag ties the rope, unless it's interrupted" {
+  tab = open_new_knot()
+  stage = Stage(trail[4].corral, false)
+  knot = Curve.between(stage, :cart, :llama(1)).knot()
+  tab.finger_down(css(".board"), knot.x, knot.y)
+  tab.finger_move(css(".board"), stage.llamas[0].x, stage.llamas[0].y)
+  if each(false, true) {
+    tab.cancel_touch()
+    expect_untouched(tab)
+  } else {
+    tab.finger_up()
+    expect shown(tab, ".moves") == "1 move · par 3"
+  }
+}

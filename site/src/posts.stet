@@ -1,0 +1,72 @@
+// The llamas and the cart on the board, as buttons.
+import ./pictures/cart { Cart }
+import ./pictures/llama_figure { LlamaFigure, mood_of }
+import ./pictures/load_tag { LoadTag }
+import ./playback
+import ./remarks { describe }
+import ./rules/llama { Llama }
+import ./rules/ropes { Post }
+import ./session
+import ./stage { Point }
+
+pub view LlamaButton(at: Size, llama: Llama, place: Point) {
+  live load = session.sacks.loads[at]
+  live on_back = @load - playback.tossed_by(at)
+  live is_loadable = llama.is_at_gate() and session.held is none and not session.attempt.is_won()
+
+  <PostButton
+    post={:llama(at)}
+    place={place}
+    name={llama.name}
+    description={describe(session.attempt.corral, at, @load)}
+    is_loadable={@is_loadable}
+  >
+    <g class.dancing={session.is_celebrating} style.animation-delay="{llama.spot.column * 90}ms">
+      <LlamaFigure load={@on_back} wants={llama.wants} mood={mood_of(llama, @load)} look={at}/>
+    </g>
+    <LoadTag llama={llama} load={@on_back}/>
+    if @is_loadable {
+      <g class="plus" transform="translate(-70 6)">
+        <circle r="16"/>
+        <path d="M-7 0H7M0-7V7"/>
+      </g>
+    }
+  </PostButton>
+}
+
+pub view CartButton(place: Point) {
+  returned = session.sacks.returned
+
+  <PostButton post={:cart} place={place} name="The cart" description="Has {returned}.">
+    <Cart returned={returned}/>
+  </PostButton>
+}
+
+view PostButton(
+  post: Post,
+  place: Point,
+  name: Str,
+  description: Str,
+  is_loadable: Bool = false,
+  children: view(),
+) {
+  top = if post == :cart { -70 } else { -110 }
+
+  <g
+    class="post"
+    class.loadable={is_loadable}
+    class.welcoming={session.can_tie_to(post)}
+    class.troubled={session.remark.worries_about(post)}
+    transform={place.translation()}
+    role="button"
+    tabindex="0"
+    aria-label={name}
+    aria-description={description}
+    on.click={session.press(post)}
+    on.keydown.enter={session.press(post)}
+    on.keydown.space.prevent={session.press(post)}
+  >
+    <rect class="halo" x="-64" y={top} width="128" height={84 - top} rx="44"/>
+    children()
+  </g>
+}

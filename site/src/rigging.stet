@@ -1,0 +1,59 @@
+// The ropes on the board, and the knots that they're retied by.
+import ./curve { Curve }
+import ./grip
+import ./pictures/rope_line { RopeLine }
+import ./remarks { name_of }
+import ./rules/ropes { Knot, Post, Rope }
+import ./session
+import ./stage { Point, Stage }
+
+pub view Ropes(stage: Stage) {
+  for at, rope in session.attempt.corral.ropes key at {
+    if session.held is some(knot) and knot.rope == at {
+      <RopeLine
+        curve={Curve.loose(stage.place(rope.far_end(knot.post)), knot_place(stage, rope, knot))}
+      />
+    } else {
+      <RopeLine curve={Curve.between(stage, rope.one, rope.other)}/>
+    }
+  }
+}
+
+pub view Knots(stage: Stage) {
+  for at, rope in session.attempt.corral.ropes key at {
+    <KnotButton knot={Knot { rope: at, post: rope.one }} rope={rope} stage={stage}/>
+    <KnotButton knot={Knot { rope: at, post: rope.other }} rope={rope} stage={stage}/>
+  }
+}
+
+view KnotButton(knot: Knot, rope: Rope, stage: Stage) {
+  if session.held is some(other) and other != knot { return }
+
+  corral = session.attempt.corral
+
+  <g
+    class="knot"
+    class.held={session.held == knot}
+    class.carried={session.held == knot and grip.loose_end is not none}
+    transform={knot_place(stage, rope, knot).translation()}
+    role="button"
+    tabindex="0"
+    aria-label="Knot at {name_of(corral, knot.post)}, from {name_of(corral, rope.far_end(knot.post))}"
+    aria-pressed={session.held == knot}
+    on.pointerdown={grip.take_by_pointer(knot, event)}
+    on.pointermove={}
+    on.keydown.enter={grip.toggle(knot)}
+    on.keydown.space.prevent={grip.toggle(knot)}
+  >
+    <circle class="reach" r="27"/>
+    <g class="bead">
+      <circle r="11"/>
+      <path d="M-7-4q7-2 12 8M-3-8q8 1 11 7M-8 2q5 0 7 6"/>
+    </g>
+  </g>
+}
+
+fn knot_place(stage: Stage, rope: Rope, knot: Knot) -> Point {
+  if session.held == knot and grip.loose_end is some(point) { return point }
+  Curve.between(stage, knot.post, rope.far_end(knot.post)).knot()
+}
