@@ -1,4 +1,5 @@
 // The strip under the corral, with the herder's words and the score.
+import ./controls { Controls }
 import ./pictures/herder { HerderFace }
 import ./session
 import ./victory { Victory }
@@ -10,6 +11,7 @@ pub view Panel() {
     </div>
     <p class="news sr-only" aria-live="polite">{session.news}</p>
     <Tally/>
+    <Controls/>
   </footer>
 }
 

@@ -1,6 +1,7 @@
 // The game that's being played, and everything that a player can do to it.
 import router
 import storage
+import extra/undo
 import ./beats { beats_of }
 import ./destination { Destination, corral_numbered }
 import ./playback
@@ -16,6 +17,8 @@ pub live best = @saved_scores.value
 pub var open_at = addressed()
 pub live puzzle = @open_at.puzzle()
 pub var attempt = Game(@puzzle.corral)
+var history = undo.History<Game>.new()
+pub live can_undo = @history.can_undo()
 pub var remark = Remark.advice
 
 // The knot in the player's hand. Its rope stays as it was until the knot is tied somewhere else.
@@ -41,7 +44,17 @@ task follow_address {
   router.replace(wanted.address())
   if wanted == @open_at { return }
   @open_at = wanted
+  start_over()
+}
+
+pub fn start_over() {
   @attempt = Game(@puzzle.corral)
+  @history.clear()
+  clear_the_air()
+}
+
+pub fn undo_move() {
+  @history.undo(edit @attempt)
   clear_the_air()
 }
 
@@ -63,7 +76,7 @@ pub fn press(post: Post) {
 
 fn add_sack(llama: Size) {
   if @attempt.is_won() { return }
-  before = copy @attempt.sacks
+  before = copy @attempt
   waves = @attempt.add_sack(llama) else {
     @remark = :out_of_reach(llama)
     return
@@ -71,7 +84,8 @@ fn add_sack(llama: Size) {
 
   @remark = :advice
   @news = cascade_report(@attempt.corral, llama, waves)
-  playback.play(beats_of(@attempt.corral, before, llama, waves))
+  playback.play(beats_of(@attempt.corral, before.sacks, llama, waves))
+  @history.record(before)
   if @attempt.is_won() { save_score() }
 }
 
@@ -99,11 +113,13 @@ pub fn tie_to(post: Post) {
   put_back()
   if @attempt.corral.ropes[knot.rope].is_tied_to(post) { return }
 
+  before = copy @attempt
   if @attempt.retie(Retying { rope: knot.rope, from: knot.post, to: post }) is some(refusal) {
     @remark = :refused(refusal)
     return
   }
 
+  @history.record(before)
   clear_the_air()
   @news = "The rope is now tied to {name_of(@attempt.corral, post)}."
 }

@@ -1,0 +1,51 @@
+import test_tabs { css, open_tab, wait }
+import ./playing { drawn_loads, give, retie, shown }
+
+with test_tabs
+
+test "Undo takes back a retying, and then a whole cascade" {
+  tab = open_tab("/?corral=5")
+  give(tab, "Dolly")
+  retie(tab, "the cart, from Pisco", "Dolly")
+  tab.click("Undo")
+  expect tab.is_visible("Knot at the cart, from Pisco")
+  expect drawn_loads(tab, "Dolly Pisco Yapa") == [2, 0, 1]
+
+  tab.click("Undo")
+  expect drawn_loads(tab, "Dolly Pisco Yapa") == [2, 0, 0]
+  expect shown(tab, ".moves") == "0 moves · par 3" and tab.is_disabled("Undo")
+}
+
+test "a refused move leaves nothing to undo" {
+  tab = open_tab("/?corral=6")
+  retie(tab, "the cart, from Inti", "Luna")
+  give(tab, "Luna")
+  expect tab.is_disabled("Undo")
+}
+
+test "Undo in the middle of a cascade stops it, and drops a knot that's held" {
+  tab = open_tab("/?corral=5")
+  tab.click("Dolly")
+  wait(400ms)
+  tab.click("Knot at the cart, from Pisco")
+  tab.click("Undo")
+  expect tab.count(css(".flight, .outcry, .held")) == 0
+  wait(5s)
+  expect shown(tab, ".ledger") == "2 on llamas + 0 in the cart = 2 handed out"
+}
+
+test "Start over puts back the sacks and the ropes" {
+  tab = open_tab("/?corral=5")
+  start = tab.screen()
+  retie(tab, "the cart, from Pisco", "Dolly")
+  give(tab, "Dolly Dolly")
+  tab.click("Start over")
+  expect tab.screen() == start
+}
+
+test "the picture catches up with a player who presses very fast" {
+  tab = open_tab("/?corral=5")
+  for _ in 0..40 { tab.click("Dolly") }
+  wait(15s)
+  expect shown(tab, ".ledger") == "4 on llamas + 38 in the cart = 42 handed out"
+}
