@@ -10,5 +10,8 @@ pub view Controls() {
     <button disabled={session.attempt.moves == 0} on.click={session.start_over()}>
       <Icon name={icons.rotate_ccw}/>"Start over"
     </button>
+    <button disabled={session.attempt.is_won()} on.click={session.ask_for_hint()}>
+      <Icon name={icons.lightbulb}/>"Hint"
+    </button>
   </div>
 }

@@ -1,5 +1,5 @@
 import test_tabs { css, open_tab, wait }
-import ./playing { drawn_loads, give, retie, shown }
+import ./playing { drawn_loads, follow_hints, give, hint, retie, shown }
 
 with test_tabs
 
@@ -48,4 +48,34 @@ test "the picture catches up with a player who presses very fast" {
   for _ in 0..40 { tab.click("Dolly") }
   wait(15s)
   expect shown(tab, ".ledger") == "4 on llamas + 38 in the cart = 42 handed out"
+}
+
+test "a hint names a move and rings it on the board" {
+  tab = open_tab("/?corral=5")
+  expect hint(tab) == "I'd give Dolly a sack." and tab.name_of(css(".suggested")) == "Dolly"
+
+  give(tab, "Dolly")
+  expect hint(tab) == "I'd rope Pisco to Dolly instead of the cart."
+  expect tab.name_of(css(".knot.suggested")) == "Knot at the cart, from Pisco"
+  expect tab.name_of(css(".post.suggested")) == "Dolly"
+}
+
+test "once par is out of reach, a hint says how far to go back" {
+  tab = open_tab("/?corral=5")
+  give(tab, "Dolly Dolly Dolly Dolly")
+  expect hint(tab) == "Par is out of reach from here. Undo 3 moves, and ask me again."
+}
+
+test "a move that's made while the herder thinks calls the hint off" {
+  tab = open_tab("/?corral=5")
+  tab.click("Hint")
+  give(tab, "Dolly")
+  expect tab.count(css(".suggested")) == 0
+}
+
+test "following the hints loads every corral of the trail in par" {
+  set_time_limit(120s)
+  tab = open_tab("/?corral={each(1..=16)}")
+  follow_hints(tab)
+  expect shown(tab, ".verdict") == "Nobody could do it in fewer moves."
 }

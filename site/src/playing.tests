@@ -19,3 +19,19 @@ pub fn retie(tab: BrowserTab, knot: Str, to: Str) {
   tab.click("Knot at {knot}")
   tab.click(to)
 }
+
+pub fn hint(tab: BrowserTab) -> Text {
+  tab.click("Hint")
+  wait(1s)
+  shown(tab, ".remark")
+}
+
+pub fn follow_hints(tab: BrowserTab) {
+  while tab.is_enabled("Hint") {
+    _ = hint(tab)
+    if tab.count(css(".knot.suggested")) == 1 { tab.press_in(css(".knot.suggested"), "enter") }
+    tab.press_in(css(".post.suggested"), "enter")
+  }
+
+  wait(30s)
+}

@@ -2,6 +2,7 @@
 .loadable, .welcoming { cursor: pointer }
 .halo { fill: transparent; stroke-width: 4; transition: fill 0.15s }
 .welcoming .halo { fill: #c9f5d366; stroke: var(--ready); stroke-dasharray: 10 8 }
+.suggested .halo { fill: #fff3b088; stroke: #c77700 }
 .troubled .halo { fill: #ff9a9066; stroke: var(--alarm) }
 .post:focus-visible .halo { stroke: var(--foreground) }
 

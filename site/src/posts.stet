@@ -56,6 +56,7 @@ view PostButton(
     class="post"
     class.loadable={is_loadable}
     class.welcoming={session.can_tie_to(post)}
+    class.suggested={session.remark.suggested_post() == post}
     class.troubled={session.remark.worries_about(post)}
     transform={place.translation()}
     role="button"

@@ -1,10 +1,11 @@
 // What the herder says.
 import ./rules/corral { Corral, Refusal }
+import ./rules/hints { Hint }
 import ./rules/puzzle { Puzzle }
-import ./rules/ropes { Post }
+import ./rules/ropes { Knot, Post }
 import ./rules/sacks { Wave }
 
-pub type Remark = advice | out_of_reach(Size) | holding | no_takers | refused(Refusal)
+pub type Remark = advice | out_of_reach(Size) | holding | no_takers | refused(Refusal) | thinking | hint(Hint)
 
 pub fn Remark.words(self, puzzle: Puzzle, corral: Corral) -> Text {
   match self {
@@ -16,6 +17,19 @@ pub fn Remark.words(self, puzzle: Puzzle, corral: Corral) -> Text {
     :holding => "Where shall I tie it? Anyone who can take it is ringed in green."
     :no_takers => "Nobody can take this end just now. Try someone, and I'll tell you why."
     :refused(refusal) => excuse(refusal, corral)
+    :thinking => "Let me think…"
+    :hint(hint) => suggestion(hint, corral)
+  }
+}
+
+fn suggestion(hint: Hint, corral: Corral) -> Text {
+  match hint {
+    :play(:add_sack(llama)) => "I'd give {corral.herd[llama].name} a sack."
+    :play(:retie(retying)) => {
+      kept = name_of(corral, corral.ropes[retying.rope].far_end(retying.from))
+      "I'd rope {kept} to {name_of(corral, retying.to)} instead of {name_of(corral, retying.from)}."
+    }
+    :take_back(moves) => "Par is out of reach from here. Undo {moves.with_noun("move", "moves")}, and ask me again."
   }
 }
 
@@ -33,6 +47,19 @@ fn excuse(refusal: Refusal, corral: Corral) -> Text {
       "With a limit of {llama.limit}, {llama.name} could never shrug a sack along {llama.limit + 2} ropes."
     }
   }
+}
+
+pub fn Remark.suggested_post(self) -> Post? {
+  match self {
+    :hint(:play(:add_sack(llama))) => :llama(llama)
+    :hint(:play(:retie(retying))) => retying.to
+    else => none
+  }
+}
+
+pub fn Remark.suggested_knot(self) -> Knot? {
+  :hint(:play(:retie(retying))) = self else return none
+  Knot { rope: retying.rope, post: retying.from }
 }
 
 // Whether the remark is about harm to this post.

@@ -1,5 +1,6 @@
 .knot { outline: none; cursor: grab; -webkit-tap-highlight-color: transparent }
 .reach { fill: transparent; stroke-width: 4 }
+.suggested .reach { fill: #fff3b0aa; stroke: #c77700 }
 .knot:focus-visible .reach { stroke: var(--foreground) }
 
 .bead { transition: scale 0.15s }

@@ -34,6 +34,7 @@ view KnotButton(knot: Knot, rope: Rope, stage: Stage) {
   <g
     class="knot"
     class.held={session.held == knot}
+    class.suggested={session.remark.suggested_knot() == knot}
     class.carried={session.held == knot and grip.loose_end is not none}
     transform={knot_place(stage, rope, knot).translation()}
     role="button"

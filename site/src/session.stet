@@ -8,6 +8,7 @@ import ./playback
 import ./remarks { Remark, cascade_report, name_of }
 import ./rules/corral { Retying }
 import ./rules/game { Game }
+import ./rules/hints { hint_for }
 import ./rules/ropes { Knot, Post }
 import ./rules/scores { Scores }
 
@@ -91,6 +92,9 @@ fn add_sack(llama: Size) {
 
 pub fn pick_up(knot: Knot) {
   @held = knot
+
+  // A hint stays up while it's being followed.
+  if @remark.suggested_knot() == knot { return }
   @remark = if @attempt.corral.posts().any(post => can_tie_to(post)) {
     :holding
   } else {
@@ -122,4 +126,17 @@ pub fn tie_to(post: Post) {
   @history.record(before)
   clear_the_air()
   @news = "The rope is now tied to {name_of(@attempt.corral, post)}."
+}
+
+pub action ask_for_hint() {
+  restart if running
+
+  if @attempt.is_won() { return }
+  @held = none
+  @remark = :thinking
+
+  // The search holds up the page for a moment, so the herder first gets to say so. Anything that
+  // the player does meanwhile changes the remark, and calls the hint off.
+  await sleep(200ms)
+  if @remark is :thinking { @remark = :hint(hint_for(@attempt, @history, @puzzle.par)) }
 }
