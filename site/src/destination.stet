@@ -1,8 +1,9 @@
 // Which puzzle is open, and its address.
 import ./rules/puzzle { Puzzle }
 import ./rules/trail { trail }
+import ./rules/wild { HerdNumber, herd_count, wild_herd }
 
-pub type Destination = corral(Size)
+pub type Destination = corral(Size) | wild(HerdNumber)
 
 // People count the corrals from 1.
 pub fn corral_numbered(text: Str) -> Destination? {
@@ -10,26 +11,33 @@ pub fn corral_numbered(text: Str) -> Destination? {
   if 1 <= number <= trail.size { :corral(number - 1) } else { none }
 }
 
+pub fn wild_numbered(text: Str) -> Destination? { :wild(try HerdNumber.of(try text.to_int())) }
+
 pub fn Destination.address(self) -> Href {
   match self {
     :corral(at) => "?corral={at + 1}"
+    :wild(number) => "?wild={number}"
   }
 }
 
 pub fn Destination.puzzle(self) -> Puzzle {
   match self {
     :corral(at) => trail[at]
+    :wild(number) => wild_herd(number)
   }
 }
 
 pub fn Destination.caption(self) -> Text {
   match self {
     :corral(at) => "Corral {at + 1} of {trail.size}"
+    :wild(number) => "Wild herd {number}"
   }
 }
 
 pub fn Destination.next(self) -> Destination {
   match self {
-    :corral(at) => :corral((at + 1) % trail.size)
+    :corral(at) if at + 1 < trail.size => :corral(at + 1)
+    :corral(_) => :wild(1)
+    :wild(number) => :wild(number % herd_count + 1)
   }
 }

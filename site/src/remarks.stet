@@ -5,7 +5,14 @@ import ./rules/puzzle { Puzzle }
 import ./rules/ropes { Knot, Post }
 import ./rules/sacks { Wave }
 
-pub type Remark = advice | out_of_reach(Size) | holding | no_takers | refused(Refusal) | thinking | hint(Hint)
+pub type Remark =
+  | advice
+  | out_of_reach(Size)
+  | holding
+  | no_takers
+  | refused(Refusal)
+  | thinking
+  | hint(Hint)
 
 pub fn Remark.words(self, puzzle: Puzzle, corral: Corral) -> Text {
   match self {
@@ -29,7 +36,8 @@ fn suggestion(hint: Hint, corral: Corral) -> Text {
       kept = name_of(corral, corral.ropes[retying.rope].far_end(retying.from))
       "I'd rope {kept} to {name_of(corral, retying.to)} instead of {name_of(corral, retying.from)}."
     }
-    :take_back(moves) => "Par is out of reach from here. Undo {moves.with_noun("move", "moves")}, and ask me again."
+    :take_back(moves) =>
+      "Par is out of reach from here. Undo {moves.with_noun("move", "moves")}, and ask me again."
   }
 }
 

@@ -3,7 +3,7 @@ import router
 import storage
 import extra/undo
 import ./beats { beats_of }
-import ./destination { Destination, corral_numbered }
+import ./destination { Destination, corral_numbered, wild_numbered }
 import ./playback
 import ./remarks { Remark, cascade_report, name_of }
 import ./rules/corral { Retying }
@@ -35,6 +35,7 @@ pub live is_celebrating = @attempt.is_won() and playback.showing is none
 
 // An address that names no corral leads to the first one that's still to do.
 fn addressed() -> Destination {
+  if wild_numbered(router.query("wild") else "") is some(wild) { return wild }
   corral_numbered(router.query("corral") else "") else :corral(@best.first_unfinished() else 0)
 }
 
@@ -87,7 +88,7 @@ fn add_sack(llama: Size) {
   @news = cascade_report(@attempt.corral, llama, waves)
   playback.play(beats_of(@attempt.corral, before.sacks, llama, waves))
   @history.record(before)
-  if @attempt.is_won() { save_score() }
+  if @attempt.is_won() and @open_at is :corral(_) { save_score() }
 }
 
 pub fn pick_up(knot: Knot) {

@@ -1,5 +1,5 @@
 import test_tabs { css, open_blank_tab, open_tab, role, wait }
-import ./playing { drawn_loads, give, shown }
+import ./playing { drawn_loads, follow_hints, give, shown }
 
 with test_tabs
 
@@ -52,4 +52,17 @@ test "leaving in the middle of a cascade brings none of it along" {
   expect tab.count(css(".flight, .outcry")) == 0
   wait(5s)
   expect drawn_loads(tab, "Dolly Paco") == [0, 0]
+}
+
+test "the end of the trail leads to the wild herds, which can be won too" {
+  tab = open_tab("/?corral=16")
+  for number in 1..=2 {
+    follow_hints(tab)
+    tab.click("A wild herd")
+    expect shown(tab, "hgroup p") == "Wild herd {number}"
+  }
+}
+
+test "a wild herd's address shows a friend the same herd" {
+  expect open_tab("/?wild=4242").screen() == open_tab("/?wild=4242", browser: "friend").screen()
 }

@@ -20,7 +20,8 @@ pub view Victory() {
       </span>
     </div>
     <a class="button primary" href={session.open_at.next().address()} autofocus>
-      "Next corral" <Icon name={icons.arrow_right}/>
+      if session.open_at.next() is :wild(_) { "A wild herd" } else { "Next corral" }
+      <Icon name={icons.arrow_right}/>
     </a>
   </div>
 }

@@ -88,6 +88,19 @@ pub fn rope_count(ropes: [Rope], llama: Size) -> Int {
   ropes.count(rope => rope.is_tied_to(:llama(llama)))
 }
 
+// A rope for each pair of neighbors.
+pub fn possible_ropes(cart: Spot, herd: [Llama]) -> List<Rope> {
+  var pairs = List<Rope>()
+  for llama in 0..herd.size {
+    pairs.push(Rope { one: :llama(llama), other: :cart })
+    for earlier in 0..llama {
+      pairs.push(Rope { one: :llama(earlier), other: :llama(llama) })
+    }
+  }
+
+  pairs.filter(rope => is_long_enough(cart, herd, rope))
+}
+
 fn is_long_enough(cart: Spot, herd: [Llama], rope: Rope) -> Bool {
   spot_of(cart, herd, rope.one).is_beside(spot_of(cart, herd, rope.other))
 }

@@ -5,7 +5,8 @@ import ./solver { Move, shortest_route }
 
 pub type Hint = play(Move) | take_back(Int)
 
-// The next move if par is still within reach, and otherwise how many moves to take back until it is.
+// The next move if par is still within reach, and otherwise how many moves to take back until it
+// is.
 pub fn hint_for(take game: Game, take history: undo.History<Game>, par: Int) -> Hint {
   if shortest_route(game, par - game.moves) is some(route) { return :play(route.first) }
 

@@ -1,6 +1,6 @@
 // Numbers the ways that a corral's ropes can be tied, as a search comes across them. The search
 // meets each layout with many different loads, so its legal retyings are only worked out once.
-import ./corral { Corral, Retying }
+import ./corral { Corral, Retying, possible_ropes }
 import ./ropes { Post, Rope }
 
 pub type Layouts {
@@ -12,7 +12,7 @@ pub type Layouts {
 
 // The corral that it starts from is layout 0.
 pub fn Layouts.new(start: Corral) -> Layouts {
-  var layouts = Layouts { gaps: possible_ropes(start) }
+  var layouts = Layouts { gaps: possible_ropes(start.cart, start.herd) }
   _ = layouts.add(start)
   layouts
 }
@@ -66,16 +66,4 @@ fn Layouts.add(edit self, take corral: Corral) -> Size {
 
 fn is_spanned(gap: Rope, ropes: [Rope]) -> Bool {
   ropes.any(rope => rope.joins(gap.one, gap.other))
-}
-
-fn possible_ropes(corral: Corral) -> List<Rope> {
-  posts = corral.posts()
-  var found = List<Rope>()
-  for at, other in posts {
-    for one in posts[..at] {
-      if corral.spot(one).is_beside(corral.spot(other)) { found.push(Rope { one, other }) }
-    }
-  }
-
-  found
 }
