@@ -14,4 +14,5 @@
   --gold: #f5b52e;
 }
 
-body { background: var(--paper) }
+body, dialog { background: var(--paper) }
+dialog h2 { font: 700 1.5rem var(--font-heading) }

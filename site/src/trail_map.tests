@@ -1,0 +1,53 @@
+import test_tabs { BrowserTab, css, open_tab, role }
+import ./playing { give, retie, shown }
+
+with test_tabs
+
+fn stars_at(tab: BrowserTab, number: Int) -> Int {
+  tab.count(css("li:nth-child({number}) .earned"))
+}
+
+test "choosing a corral opens it and closes the map" {
+  tab = open_tab("/")
+  tab.click("Corrals")
+  expect tab.count(css(".stop")) == 16 and shown(tab, ".total") == "0 of 48 stars"
+  tab.click(css(".stop", showing: "Old grudges"))
+  expect shown(tab, "h2") == "Old grudges" and not tab.is_visible(role(:dialog))
+}
+
+test "the map leads to a wild herd" {
+  tab = open_tab("/")
+  tab.click("Corrals")
+  tab.click("Find a wild herd")
+  expect tab.address().starts_with("/?wild=") and tab.has_text(css("hgroup"), "Wild herd")
+}
+
+fn win_the_long_way(tab: BrowserTab) {
+  retie(tab, "Pisco, from the cart", "Mango")
+  retie(tab, "Mango, from the cart", "Pisco")
+  give(tab, "Inca Inca Inca Inca")
+}
+
+test "the map keeps the best result, whatever comes after it" {
+  tab = open_tab("/?corral=2")
+  win_the_long_way(tab)
+  expect shown(tab, ".verdict") == "It can be done in 4 moves." and tab.count(css(".earned")) == 2
+  tab.click("Corrals")
+  expect (stars_at(tab, 1), stars_at(tab, 2)) == (0, 2)
+
+  tab.reload()
+  give(tab, "Inca Inca Inca Inca")
+  tab.click("Start over")
+  win_the_long_way(tab)
+  tab.click("Corrals")
+  expect stars_at(tab, 2) == 3
+}
+
+test "two tabs that are played at once keep each other's stars" {
+  (one, other) = (open_tab("/?corral=1"), open_tab("/?corral=2"))
+  give(other, "Inca Inca")
+  give(one, "Dolly Dolly Dolly")
+  give(other, "Inca Inca")
+  one.click("Corrals")
+  expect shown(one, ".total") == "6 of 48 stars"
+}
