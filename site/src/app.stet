@@ -1,18 +1,44 @@
 // A puzzle about loading a roped herd of llamas. README.md has a map of the files.
+import widgets/shortcuts
+import widgets/tooltips
 import ./board { Board }
+import ./help { Help }
+import ./keys { Shortcut }
 import ./masthead { Masthead }
 import ./panel { Panel }
 import ./session
 import ./trail_map { TrailMap }
 
-var shows_map = false
+type Overlay = nothing | map | help
+
+var overlay = Overlay.nothing
+var listener = shortcuts.Listener()
+
+fn run_shortcut(shortcut: Shortcut) {
+  match shortcut {
+    :undo => session.undo_move()
+    :start_over => session.start_over()
+    :hint => session.ask_for_hint()
+    :put_back => session.put_back()
+    :map => @overlay = :map
+    :help => @overlay = :help
+  }
+}
 
 view Page() {
-  <div class="game" on.keydown.escape={session.put_back()}>
+  <div
+    class="game"
+    on.keydown={if @listener.press(event, keys.commands) is some(id) { run_shortcut(id) }}
+  >
     <title>"{session.puzzle.title} · One Sack Too Many"</title>
-    <Masthead on.map={@shows_map = true}/>
+    <Masthead on.map={@overlay = :map} on.help={@overlay = :help}/>
     <main><Board/></main>
     <Panel/>
-    if @shows_map { <TrailMap on.close={@shows_map = false}/> }
+    match @overlay {
+      :nothing => {}
+      :map => <TrailMap on.close={@overlay = :nothing}/>
+      :help => <Help on.close={@overlay = :nothing}/>
+    }
+    <tooltips.Tooltips/>
   </div>
 }

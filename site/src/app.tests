@@ -1,4 +1,4 @@
-import test_tabs { css, open_tab }
+import test_tabs { css, open_tab, role, wait }
 import ./playing { drawn_loads, give, shown }
 
 with test_tabs
@@ -43,4 +43,28 @@ test "Enter and Space each add a sack" {
   tab.press_in("Dolly", "enter")
   tab.press("space")
   expect shown(tab, ".moves") == "2 moves · par 3"
+}
+
+test "the shortcuts do what the help says" {
+  tab = open_tab("/")
+  give(tab, "Dolly Dolly")
+  tab.press("ctrl+z")
+  expect shown(tab, ".moves") == "1 move · par 3"
+  tab.press("r")
+  expect shown(tab, ".moves") == "0 moves · par 3"
+  tab.press("h")
+  wait(1s)
+  expect shown(tab, ".remark") == "I'd give Dolly a sack."
+  tab.press("c")
+  expect tab.is_visible(role(:dialog, "The trail"))
+}
+
+test "keys that are pressed over the help leave the game alone" {
+  tab = open_tab("/")
+  give(tab, "Dolly")
+  tab.click("How to play")
+  expect tab.is_visible("Overdo it")
+  tab.press("r")
+  tab.press("escape")
+  expect not tab.is_visible("Overdo it") and shown(tab, ".moves") == "1 move · par 3"
 }

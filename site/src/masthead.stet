@@ -2,11 +2,19 @@
 import icons { Icon }
 import ./session
 
-pub view Masthead(on.map) {
+pub view Masthead(on.map, on.help) {
   <header>
     <h1>"One Sack Too Many"</h1>
     <hgroup><p>{session.open_at.caption()}</p><h2>{session.puzzle.title}</h2></hgroup>
     <div class="tools">
+      <button
+        class="ghost icon"
+        aria-label="How to play"
+        data-tip="How to play"
+        on.click={on.help()}
+      >
+        <Icon name={icons.circle_question_mark}/>
+      </button>
       <button on.click={on.map()}><Icon name={icons.map}/>"Corrals"</button>
     </div>
   </header>
