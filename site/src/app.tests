@@ -68,3 +68,10 @@ test "keys that are pressed over the help leave the game alone" {
   tab.press("escape")
   expect not tab.is_visible("Overdo it") and shown(tab, ".moves") == "1 move · par 3"
 }
+
+test "the sound stays off after a reload" {
+  tab = open_tab("/")
+  tab.click("Mute")
+  tab.reload()
+  expect tab.is_visible("Unmute")
+}

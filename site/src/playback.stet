@@ -1,5 +1,6 @@
 // Plays the beats of each move. The game itself never waits for them.
 import ./beats { Beat }
+import ./sound
 
 // If the player gets further ahead than this, the picture skips forward.
 const most_moves_behind = 5
@@ -34,6 +35,7 @@ action show_waiting() {
     milliseconds = beat.act.milliseconds / (1 + @moves_behind)
     @showing = Showing { beat, milliseconds }
     @beats_shown += 1
+    sound.play_beat(beat)
     await sleep(Duration.from_ms(milliseconds))
   }
 

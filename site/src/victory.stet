@@ -3,8 +3,11 @@ import icons { Icon }
 import ./pictures/rating { Rating }
 import ./rules/game { stars }
 import ./session
+import ./sound
 
 pub view Victory() {
+  task cheer { sound.play_fanfare() }
+
   (moves, par) = (session.attempt.moves, session.puzzle.par)
 
   <div class="victory">
