@@ -1,10 +1,10 @@
 import test_tabs { css, open_tab, role, wait }
-import ./playing { drawn_loads, give, shown }
+import ./playing { drawn_loads, give, open_muted, shown }
 
 with test_tabs
 
 test "the page opens on the first corral" {
-  tab = open_tab("/")
+  tab = open_muted("/")
   expect shown(tab, ".request") == "Dolly wants 2 | Paco wants 1"
   expect tab.count(css(".missing-sack")) == 3 and tab.count(css(".slot")) == 4
   expect shown(tab, ".moves") == "0 moves · par 3"
@@ -13,7 +13,7 @@ test "the page opens on the first corral" {
 }
 
 test "a llama carries sacks up to its limit, and then shrugs one onto its neighbor" {
-  tab = open_tab("/")
+  tab = open_muted("/")
   give(tab, "Dolly Dolly")
   expect drawn_loads(tab, "Dolly Paco") == [2, 0]
   expect shown(tab, ".request") == "Dolly has 2 ✓ | Paco wants 1"
@@ -26,27 +26,27 @@ test "a llama carries sacks up to its limit, and then shrugs one onto its neighb
 }
 
 test "pressing a llama that's out of reach costs nothing, and the herder says why" {
-  tab = open_tab("/")
+  tab = open_muted("/")
   give(tab, "Paco")
   expect shown(tab, ".remark") == "I can't reach Paco from the gate, only Dolly."
   expect shown(tab, ".moves") == "0 moves · par 3"
 }
 
 test "a press too many can't spoil a herd that's ready" {
-  tab = open_tab("/")
+  tab = open_muted("/")
   give(tab, "Dolly Dolly Dolly Dolly")
   expect shown(tab, ".moves") == "3 moves · par 3"
 }
 
 test "Enter and Space each add a sack" {
-  tab = open_tab("/")
+  tab = open_muted("/")
   tab.press_in("Dolly", "enter")
   tab.press("space")
   expect shown(tab, ".moves") == "2 moves · par 3"
 }
 
 test "the shortcuts do what the help says" {
-  tab = open_tab("/")
+  tab = open_muted("/")
   give(tab, "Dolly Dolly")
   tab.press("ctrl+z")
   expect shown(tab, ".moves") == "1 move · par 3"
@@ -60,7 +60,7 @@ test "the shortcuts do what the help says" {
 }
 
 test "keys that are pressed over the help leave the game alone" {
-  tab = open_tab("/")
+  tab = open_muted("/")
   give(tab, "Dolly")
   tab.click("How to play")
   expect tab.is_visible("Overdo it")
@@ -74,4 +74,11 @@ test "the sound stays off after a reload" {
   tab.click("Mute")
   tab.reload()
   expect tab.is_visible("Unmute")
+}
+
+test "a long cascade and a win play through with the sound on" {
+  set_time_limit(120s)
+  tab = open_tab("/?corral=3")
+  give(tab, "Kuzco Kuzco Kuzco")
+  expect tab.is_visible("Ready for the trail!")
 }

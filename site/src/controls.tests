@@ -1,10 +1,10 @@
 import test_tabs { css, open_tab, wait }
-import ./playing { drawn_loads, follow_hints, give, hint, retie, shown }
+import ./playing { drawn_loads, follow_hints, give, hint, open_muted, retie, shown }
 
 with test_tabs
 
 test "Undo takes back a retying, and then a whole cascade" {
-  tab = open_tab("/?corral=5")
+  tab = open_muted("/?corral=5")
   give(tab, "Dolly")
   retie(tab, "the cart, from Pisco", "Dolly")
   tab.click("Undo")
@@ -17,14 +17,14 @@ test "Undo takes back a retying, and then a whole cascade" {
 }
 
 test "a refused move leaves nothing to undo" {
-  tab = open_tab("/?corral=6")
+  tab = open_muted("/?corral=6")
   retie(tab, "the cart, from Inti", "Luna")
   give(tab, "Luna")
   expect tab.is_disabled("Undo")
 }
 
 test "Undo in the middle of a cascade stops it, and drops a knot that's held" {
-  tab = open_tab("/?corral=5")
+  tab = open_muted("/?corral=5")
   tab.click("Dolly")
   wait(400ms)
   tab.click("Knot at the cart, from Pisco")
@@ -35,7 +35,7 @@ test "Undo in the middle of a cascade stops it, and drops a knot that's held" {
 }
 
 test "Start over puts back the sacks and the ropes" {
-  tab = open_tab("/?corral=5")
+  tab = open_muted("/?corral=5")
   start = tab.screen()
   retie(tab, "the cart, from Pisco", "Dolly")
   give(tab, "Dolly Dolly")
@@ -44,14 +44,14 @@ test "Start over puts back the sacks and the ropes" {
 }
 
 test "the picture catches up with a player who presses very fast" {
-  tab = open_tab("/?corral=5")
+  tab = open_muted("/?corral=5")
   for _ in 0..40 { tab.click("Dolly") }
   wait(15s)
   expect shown(tab, ".ledger") == "4 on llamas + 38 in the cart = 42 handed out"
 }
 
 test "a hint names a move and rings it on the board" {
-  tab = open_tab("/?corral=5")
+  tab = open_muted("/?corral=5")
   expect hint(tab) == "I'd give Dolly a sack." and tab.name_of(css(".suggested")) == "Dolly"
 
   give(tab, "Dolly")
@@ -61,13 +61,13 @@ test "a hint names a move and rings it on the board" {
 }
 
 test "once par is out of reach, a hint says how far to go back" {
-  tab = open_tab("/?corral=5")
+  tab = open_muted("/?corral=5")
   give(tab, "Dolly Dolly Dolly Dolly")
   expect hint(tab) == "Par is out of reach from here. Undo 3 moves, and ask me again."
 }
 
 test "a move that's made while the herder thinks calls the hint off" {
-  tab = open_tab("/?corral=5")
+  tab = open_muted("/?corral=5")
   tab.click("Hint")
   give(tab, "Dolly")
   expect tab.count(css(".suggested")) == 0
@@ -75,7 +75,7 @@ test "a move that's made while the herder thinks calls the hint off" {
 
 test "following the hints loads every corral of the trail in par" {
   set_time_limit(120s)
-  tab = open_tab("/?corral={each(1..=16)}")
+  tab = open_muted("/?corral={each(1..=16)}")
   follow_hints(tab)
   expect shown(tab, ".verdict") == "Nobody could do it in fewer moves."
 }

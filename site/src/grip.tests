@@ -1,13 +1,13 @@
 import test_tabs { BrowserTab, css, open_tab }
 import ./curve { Curve }
-import ./playing { drawn_loads, give, retie, shown }
+import ./playing { drawn_loads, give, open_muted, retie, shown }
 import ./rules/trail { trail }
 
 with test_tabs
 
 const pisco_knot = "Knot at the cart, from Pisco"
 
-fn open_new_knot() -> BrowserTab { open_tab("/?corral=5") }
+fn open_new_knot() -> BrowserTab { open_muted("/?corral=5") }
 
 fn expect_untouched(tab: BrowserTab) {
   expect tab.count(css(".held")) == 0 and tab.is_visible(pisco_knot)
@@ -45,7 +45,7 @@ test "a knot can be retied from the keyboard" {
 }
 
 test "a retying that strands llamas is refused, and they're named and ringed" {
-  tab = open_tab("/?corral=6")
+  tab = open_muted("/?corral=6")
   retie(tab, "the cart, from Inti", "Luna")
   expect shown(tab, ".remark")
     == "No! That would leave Paco, Luna, Inti and Mote with no rope path to the cart."

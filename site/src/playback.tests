@@ -1,10 +1,10 @@
 import test_tabs { css, open_tab, wait }
-import ./playing { drawn_loads, give, shown }
+import ./playing { drawn_loads, give, open_muted, shown }
 
 with test_tabs
 
 test "a sack flies in, the llama fumes, and then it shrugs" {
-  tab = open_tab("/")
+  tab = open_muted("/")
   give(tab, "Dolly Dolly")
   tab.click("Dolly")
   wait(150ms)

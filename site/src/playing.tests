@@ -1,5 +1,13 @@
 // Steps and readings that the page tests share.
-import test_tabs { BrowserTab, css, wait }
+import test_tabs { BrowserTab, css, open_blank_tab, wait }
+
+// Sound needs a real browser, and without it most tests can run in the quicker simulated one.
+pub fn open_muted(address: Str) -> BrowserTab {
+  tab = open_blank_tab()
+  tab.store(:local, "sound", "false")
+  tab.visit(address)
+  tab
+}
 
 // Presses each llama in turn, and lets the dust settle.
 pub fn give(tab: BrowserTab, names: Str) {

@@ -139,5 +139,7 @@ pub action ask_for_hint() {
   // The search holds up the page for a moment, so the herder first gets to say so. Anything that
   // the player does meanwhile changes the remark, and calls the hint off.
   await sleep(200ms)
-  if @remark is :thinking { @remark = :hint(hint_for(@attempt, @history, @puzzle.par)) }
+  if @remark is :thinking {
+    @remark = :hint(hint_for(@attempt, copy @history, @puzzle.par))
+  }
 }

@@ -1,10 +1,10 @@
 import test_tabs { css, open_blank_tab, open_tab, role, wait }
-import ./playing { drawn_loads, follow_hints, give, shown }
+import ./playing { drawn_loads, follow_hints, give, open_muted, shown }
 
 with test_tabs
 
 test "a win is announced once the last sack has landed, and leads on to the next corral" {
-  tab = open_tab("/")
+  tab = open_muted("/")
   give(tab, "Dolly Dolly")
   tab.click("Dolly")
   expect not tab.is_visible("Ready for the trail!")
@@ -21,7 +21,7 @@ test "a win is announced once the last sack has landed, and leads on to the next
 }
 
 test "the page reopens at the first corral that's still to do" {
-  tab = open_tab("/")
+  tab = open_muted("/")
   give(tab, "Dolly Dolly Dolly")
   tab.visit(each("/", "/?corral=0", "/?corral=17", "/?corral=llama"))
   expect tab.address() == "/?corral=2"
@@ -35,7 +35,7 @@ test "saved scores that can't be read count as none" {
 }
 
 test "a sack that's shrugged to the cart is counted there" {
-  tab = open_tab("/?corral=3")
+  tab = open_muted("/?corral=3")
   expect shown(tab, ".ledger") == "8 on llamas + 0 in the cart = 8 handed out"
   give(tab, "Kuzco Kuzco Kuzco")
   expect shown(tab, ".ledger") == "9 on llamas + 2 in the cart = 11 handed out"
@@ -43,7 +43,7 @@ test "a sack that's shrugged to the cart is counted there" {
 }
 
 test "leaving in the middle of a cascade brings none of it along" {
-  tab = open_tab("/")
+  tab = open_muted("/")
   give(tab, "Dolly Dolly Dolly")
   tab.click("Next corral")
   for _ in 0..3 { tab.click("Inca") }
@@ -55,7 +55,7 @@ test "leaving in the middle of a cascade brings none of it along" {
 }
 
 test "the end of the trail leads to the wild herds, which can be won too" {
-  tab = open_tab("/?corral=16")
+  tab = open_muted("/?corral=16")
   for number in 1..=2 {
     follow_hints(tab)
     tab.click("A wild herd")

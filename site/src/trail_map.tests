@@ -1,5 +1,5 @@
 import test_tabs { BrowserTab, css, open_tab, role }
-import ./playing { give, retie, shown }
+import ./playing { give, open_muted, retie, shown }
 
 with test_tabs
 
@@ -8,7 +8,7 @@ fn stars_at(tab: BrowserTab, number: Int) -> Int {
 }
 
 test "choosing a corral opens it and closes the map" {
-  tab = open_tab("/")
+  tab = open_muted("/")
   tab.click("Corrals")
   expect tab.count(css(".stop")) == 16 and shown(tab, ".total") == "0 of 48 stars"
   tab.click(css(".stop", showing: "Old grudges"))
@@ -16,7 +16,7 @@ test "choosing a corral opens it and closes the map" {
 }
 
 test "the map leads to a wild herd" {
-  tab = open_tab("/")
+  tab = open_muted("/")
   tab.click("Corrals")
   tab.click("Find a wild herd")
   expect tab.address().starts_with("/?wild=") and tab.has_text(css("hgroup"), "Wild herd")
@@ -29,7 +29,7 @@ fn win_the_long_way(tab: BrowserTab) {
 }
 
 test "the map keeps the best result, whatever comes after it" {
-  tab = open_tab("/?corral=2")
+  tab = open_muted("/?corral=2")
   win_the_long_way(tab)
   expect shown(tab, ".verdict") == "It can be done in 4 moves." and tab.count(css(".earned")) == 2
   tab.click("Corrals")
@@ -44,7 +44,7 @@ test "the map keeps the best result, whatever comes after it" {
 }
 
 test "two tabs that are played at once keep each other's stars" {
-  (one, other) = (open_tab("/?corral=1"), open_tab("/?corral=2"))
+  (one, other) = (open_muted("/?corral=1"), open_muted("/?corral=2"))
   give(other, "Inca Inca")
   give(one, "Dolly Dolly Dolly")
   give(other, "Inca Inca")
