@@ -1,2 +1,7 @@
 .game { display: grid; grid-template: auto minmax(19rem, 1fr) auto / minmax(0, 1fr); min-height: 100dvh }
 main { position: relative }
+
+/* On a phone that's held sideways, the panel goes beside the corral. */
+@media (max-height: 480px) and (min-width: 560px) {
+  .game { grid-template: auto 1fr / minmax(0, 1fr) 18.5rem }
+}

@@ -82,3 +82,16 @@ test "a long cascade and a win play through with the sound on" {
   give(tab, "Kuzco Kuzco Kuzco")
   expect tab.is_visible("Ready for the trail!")
 }
+
+test "the game fits the window, and the corral holds still whatever the herder says" {
+  set_time_limit(120s)
+  tab = open_muted("/?corral=5")
+  (width, height) = each((1280, 720), (900, 700), (375, 667), (800, 380))
+  tab.resize(width, height)
+  board = tab.bounding_box(css(".board"))
+  button = tab.bounding_box("Hint")
+  expect button.y + button.height <= F64(height) and not tab.overflows_horizontally(css("html"))
+
+  give(tab, "Yapa")
+  expect tab.bounding_box(css(".board")) == board
+}

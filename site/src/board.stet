@@ -1,6 +1,7 @@
 // The corral, with everyone in it.
 import ./flights { Flights }
 import ./grip
+import ./pictures/bunting { Bunting }
 import ./pictures/herder { Herder }
 import ./pictures/outcry { Outcry }
 import ./pictures/scenery { Scenery }
@@ -46,6 +47,7 @@ pub view Board() {
     }
     <CartButton place={@stage.cart}/>
     if not session.attempt.is_won() { <Knots stage={@stage}/> }
+    if session.is_celebrating { <Bunting/> }
     <Outcries stage={@stage}/>
     <Flights stage={@stage}/>
   </svg>

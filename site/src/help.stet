@@ -2,12 +2,15 @@
 import icons { Icon }
 import widgets/dialog
 import widgets/shortcuts
+import ./curve { Curve }
 import ./keys
 import ./pictures/cart { Cart }
 import ./pictures/llama_figure { LlamaFigure, mood_of }
 import ./pictures/load_tag { LoadTag }
+import ./pictures/rope_line { KnotFigure, RopeLine }
 import ./rules/game { leeway }
 import ./rules/puzzle { llama }
+import ./stage { Point }
 
 const dolly = llama("Dolly", (0, 0), limit: 3, wants: 2)
 
@@ -36,7 +39,7 @@ pub view Help(on.close) {
         title="Retie the ropes"
         words="Drag a knot, or press it and then its new owner. Everyone needs a rope path to the cart."
       >
-        <Cart returned={3}/>
+        <RopedCart/>
       </Lesson>
     </div>
     <p>
@@ -62,4 +65,14 @@ view Lesson(title: Str, words: Str, children: view()) {
 view Dolly(load: Int) {
   <LlamaFigure load={load} wants={dolly.wants} mood={mood_of(dolly, load)} look={0}/>
   <LoadTag llama={dolly} load={load}/>
+}
+
+view RopedCart() {
+  rope = Curve.loose(Point {}, Point { x: -220.0, y: -150.0 })
+
+  <g transform="translate(28 0)">
+    <RopeLine curve={rope}/>
+    <g transform={rope.knot().translation()}><KnotFigure/></g>
+    <Cart returned={3}/>
+  </g>
 }

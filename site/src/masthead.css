@@ -1,5 +1,6 @@
 header {
   display: grid;
+  grid-column: 1 / -1;
   grid-template-columns: 1fr auto 1fr;
   align-items: center;
   gap: 0.5rem;

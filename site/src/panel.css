@@ -19,10 +19,17 @@ p { margin: 0 }
 .moves strong { color: var(--foreground); font: 700 1.4rem var(--font-heading) }
 .ledger { min-width: 17.5rem; font-size: 0.8rem }
 
-@media (max-width: 640px) {
+@media (max-width: 1200px) {
+  .panel { row-gap: 0.25rem; padding-top: 0.4rem }
+  .message { flex-basis: 100% }
+  .tally { text-align: start }
+}
+
+@media (max-width: 640px), (max-height: 480px) {
   .panel { gap: 0.35rem; padding: 0.35rem 0.75rem 0.6rem }
   .speech svg { width: 2.2rem }
   .remark { font-size: 0.9rem; line-height: 1.25 }
   .tally { flex: 1 1 100%; text-align: center; line-height: 1.25 }
   .moves strong { font-size: 1.05rem }
+  .ledger { min-width: 0; font-size: 0.75rem }
 }

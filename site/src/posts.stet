@@ -50,7 +50,7 @@ view PostButton(
   is_loadable: Bool = false,
   children: view(),
 ) {
-  top = if post == :cart { -70 } else { -110 }
+  (top, bottom) = if post == :cart { (-70, 92) } else { (-110, 112) }
 
   <g
     class="post"
@@ -67,7 +67,7 @@ view PostButton(
     on.keydown.enter={session.press(post)}
     on.keydown.space.prevent={session.press(post)}
   >
-    <rect class="halo" x="-64" y={top} width="128" height={84 - top} rx="44"/>
+    <rect class="halo" x="-76" y={top} width="152" height={bottom - top} rx="24"/>
     children()
   </g>
 }

@@ -4,8 +4,6 @@
 .knot:focus-visible .reach { stroke: var(--foreground) }
 
 .bead { transition: scale 0.15s }
-.bead circle { fill: #d9483b; stroke: var(--ink); stroke-width: 2 }
-.bead path { fill: none; stroke: #fff0cf; stroke-width: 2; stroke-linecap: round }
 
 /* A knot that follows the pointer lets a press through to whoever is beneath it. */
 .carried { pointer-events: none }

@@ -1,7 +1,7 @@
 // The ropes on the board, and the knots that they're retied by.
 import ./curve { Curve }
 import ./grip
-import ./pictures/rope_line { RopeLine }
+import ./pictures/rope_line { KnotFigure, RopeLine }
 import ./remarks { name_of }
 import ./rules/ropes { Knot, Post, Rope }
 import ./session
@@ -47,10 +47,7 @@ view KnotButton(knot: Knot, rope: Rope, stage: Stage) {
     on.keydown.space.prevent={grip.toggle(knot)}
   >
     <circle class="reach" r="27"/>
-    <g class="bead">
-      <circle r="11"/>
-      <path d="M-7-4q7-2 12 8M-3-8q8 1 11 7M-8 2q5 0 7 6"/>
-    </g>
+    <g class="bead"><KnotFigure/></g>
   </g>
 }
 

@@ -17,7 +17,7 @@ test "a win is announced once the last sack has landed, and leads on to the next
   expect drawn_loads(tab, "Inca Mango Pisco") == [1, 0, 0]
 
   tab.back()
-  expect shown(tab, "h2") == "One sack too many"
+  expect shown(tab, "h2") == "The last straw"
 }
 
 test "the page reopens at the first corral that's still to do" {
@@ -31,7 +31,7 @@ test "saved scores that can't be read count as none" {
   tab = open_blank_tab()
   tab.store(:local, "scores", "[oops")
   tab.visit("/")
-  expect shown(tab, "h2") == "One sack too many"
+  expect shown(tab, "h2") == "The last straw"
 }
 
 test "a sack that's shrugged to the cart is counted there" {

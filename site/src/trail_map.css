@@ -2,6 +2,7 @@
 header, footer { display: flex; align-items: center; gap: 1rem }
 h2 { margin: 0 }
 p { flex: 1; margin: 0; color: var(--muted-foreground) }
+.total { text-align: end }
 
 ol {
   display: grid;

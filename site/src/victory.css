@@ -4,11 +4,15 @@ strong { display: block; font: 700 1.4rem var(--font-heading) }
 .verdict { display: block; color: var(--muted-foreground); font-size: 0.9rem; line-height: 1.2 }
 a { flex: none }
 
-@media (max-width: 640px) {
+@media (max-width: 640px), (max-height: 480px) {
   .victory { justify-content: space-between; gap: 0.5rem }
   .stars { font-size: 1.3rem }
   strong { font-size: 1rem }
   .verdict { font-size: 0.75rem }
+}
+
+@media (max-height: 480px) {
+  .victory { flex-direction: column; text-align: center }
 }
 
 @media (prefers-reduced-motion: no-preference) {

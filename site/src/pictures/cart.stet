@@ -2,7 +2,7 @@
 import ./sack { Sack }
 
 // Where the first few sacks lie. The rest are out of sight, and only the label counts them.
-const heap = [(-26, -20), (0, -21), (26, -20), (-13, -38), (13, -38), (0, -55)]
+const heap = [(-30, -28), (0, -29), (30, -28), (-15, -47), (15, -47), (0, -65)]
 
 pub view Cart(returned: Int) {
   <g class="cart">

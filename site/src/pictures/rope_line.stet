@@ -7,3 +7,8 @@ pub view RopeLine(curve: Curve) {
     <path class="twist" d={curve.path()}/>
   </g>
 }
+
+pub view KnotFigure() {
+  <circle class="ball" r="11"/>
+  <path class="windings" d="M-7-4q7-2 12 8M-3-8q8 1 11 7M-8 2q5 0 7 6"/>
+}

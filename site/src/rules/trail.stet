@@ -3,7 +3,7 @@ import ./puzzle { Puzzle, llama, roped }
 
 pub const trail: List<Puzzle> = [
   Puzzle {
-    title: "One sack too many",
+    title: "The last straw",
     advice: "I can only reach Dolly, but Paco wants a sack too. Press Dolly until she has one too many.",
     par: 3,
     corral: roped(
@@ -171,7 +171,7 @@ pub const trail: List<Puzzle> = [
   },
   Puzzle {
     title: "Middle management",
-    advice: "Everything crosses Bruno's back sooner or later.",
+    advice: "Bruno stands next to everyone, but is he roped to the right ones?",
     par: 6,
     corral: roped(
       [
@@ -205,7 +205,7 @@ pub const trail: List<Puzzle> = [
   },
   Puzzle {
     title: "Old grudges",
-    advice: "Half of them are one sack from a tantrum. Use that.",
+    advice: "Three of them are one sack from a tantrum. Use that.",
     par: 5,
     corral: roped(
       [
