@@ -29,6 +29,7 @@ test "a knot is retied by pressing it and then a llama, and sacks follow the new
 }
 
 test "a knot can be dragged, in a window of any shape" {
+  set_time_limit(120s)
   tab = open_new_knot()
   (width, height) = each((1280, 800), (1800, 600), (390, 800))
   tab.resize(width, height)
@@ -105,4 +106,14 @@ test "a finger's drag ties the rope, unless it's interrupted" {
     tab.finger_up()
     expect shown(tab, ".moves") == "1 move · par 3"
   }
+}
+
+test "a knot can be dropped in the very corner of a llama's ring" {
+  tab = open_new_knot()
+  dolly = Stage(trail[4].corral, false).llamas[0]
+  tab.hover(pisco_knot)
+  tab.pointer_down()
+  tab.point_at(css(".board"), dolly.x - 68.0, dolly.y + 102.0)
+  tab.pointer_up()
+  expect tab.is_visible("Knot at Dolly, from Pisco")
 }

@@ -3,9 +3,6 @@
 import ./rules/corral { Corral }
 import ./rules/ropes { Post }
 
-// This is under half the distance between any two posts.
-const drop_radius = 105.0
-
 pub data Point { x: F64 = 0.0, y: F64 = 0.0 }
 pub Point is vector
 
@@ -98,8 +95,13 @@ pub fn Stage.place(self, post: Post) -> Point {
 
 // The post that a knot would be tied to, if it were dropped here.
 pub fn Stage.post_at(self, point: Point) -> Post? {
-  if point.distance_to(@cart) < drop_radius { return :cart }
-  :llama(try @llamas.find_where(place => point.distance_to(place) < drop_radius))
+  if is_over(point, @cart) { return :cart }
+  :llama(try @llamas.find_where(place => is_over(point, place)))
+}
+
+// This covers the whole of the ring that's drawn round a post, and none of its neighbor's.
+fn is_over(point: Point, place: Point) -> Bool {
+  (point.x - place.x).abs() < 85.0 and (point.y - place.y).abs() < 120.0
 }
 
 // The point of the stage that's under a pixel, when the stage is fitted and centered in a frame.
