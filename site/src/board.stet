@@ -41,7 +41,7 @@ pub view Board() {
       <Scenery stage={@stage}/>
       <g transform={@stage.herder.translation()}><Herder/></g>
     </g>
-    <Ropes stage={@stage}/>
+    <g class="ropes"><Ropes stage={@stage}/></g>
     for at, llama in session.attempt.corral.herd key at {
       <LlamaButton at={at} llama={llama} place={@stage.llamas[at]}/>
     }

@@ -1,0 +1,60 @@
+import test_tabs { BrowserTab, css, wait }
+import ./playing { give, open_muted, retie, shown }
+
+with test_tabs
+
+// The two ends of a rope as it's drawn.
+fn drawn_rope(tab: BrowserTab, number: Int) -> Text {
+  path = tab.attribute(css(".ropes > :nth-child({number}) .edge"), "d") else panic("it has a path")
+  numbers = path.replace("M", "").replace("Q", " ").words().list().map(word => Text(word))
+  "{numbers[0]},{numbers[1]} to {numbers[4]},{numbers[5]}"
+}
+
+test "each rope is drawn between the posts that it joins" {
+  tab = open_muted("/?corral=5")
+  expect tab.attribute("Dolly", "transform") == "translate(345 422)"
+  expect tab.attribute("Pisco", "transform") == "translate(530 237)"
+  expect tab.attribute("Yapa", "transform") == "translate(530 607)"
+  expect tab.attribute("The cart", "transform") == "translate(715 422)"
+  expect drawn_rope(tab, 1) == "345,422 to 530,607"
+  expect drawn_rope(tab, 2) == "530,237 to 715,422"
+
+  retie(tab, "the cart, from Pisco", "Dolly")
+  expect drawn_rope(tab, 2) == "530,237 to 345,422"
+}
+
+test "a llama's face says whether it has too few sacks, too many or just enough" {
+  tab = open_muted("/?corral=3")
+  expect tab.count(css("[aria-label=Kuzco] .hopeful")) == 1
+  expect tab.count(css("[aria-label=Chaska] .sulky")) == 1
+  expect tab.count(css(".content")) == 3
+}
+
+fn is_ledger_balanced(tab: BrowserTab) -> Bool {
+  ledger = shown(tab, ".ledger")
+  [on_llamas, in_cart, handed_out] =
+    ledger.words().list().filter_map(word => word.to_int()) else return false
+  on_llamas + in_cart == handed_out
+}
+
+test "the ledger balances at every moment of a long cascade" {
+  tab = open_muted("/?corral=16")
+  always(() => is_ledger_balanced(tab), () => give(tab, "Paco Paco Paco Dolly Paco"))
+}
+
+test "the herder explains each kind of refusal" {
+  tab = open_muted("/?corral=12")
+  retie(tab, "Mango, from Oca", "Killa")
+  expect shown(tab, ".remark").starts_with("That rope won't stretch so far.")
+  retie(tab, "Mango, from Oca", "Tito")
+  expect shown(tab, ".remark") == "Those two are roped together already."
+
+  tab.visit("/?corral=16")
+  retie(tab, "Luna, from Kuzco", "Tito")
+  expect shown(tab, ".remark") == "With a limit of 1, Tito could never shrug a sack along 3 ropes."
+}
+
+test "random play never breaks the page" {
+  set_time_limit(120s)
+  open_muted(each("/?corral=9", "/?wild=7")).run_random_steps(60)
+}
