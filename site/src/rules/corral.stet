@@ -59,6 +59,20 @@ pub fn Corral.retie(edit self, retying: Retying) -> Refusal? {
 
 // The ropes as they would be after a retying, whether or not it's allowed.
 pub fn retied(ropes: [Rope], retying: Retying) -> List<Rope>? {
+  claim (result is not none)
+    == (retying.rope < ropes.size
+      and ropes[retying.rope].is_tied_to(retying.from)
+      and retying.to != retying.from)
+  claim if result is some(after) {
+    after.size == ropes.size and every at, was in ropes {
+      if at == retying.rope {
+        after[at].joins(was.far_end(retying.from), retying.to)
+      } else {
+        after[at] == was
+      }
+    }
+  }
+
   rope = try ropes.get(retying.rope)
   if not rope.is_tied_to(retying.from) or retying.to == retying.from { return none }
 
@@ -68,6 +82,11 @@ pub fn retied(ropes: [Rope], retying: Retying) -> List<Rope>? {
 }
 
 fn first_fault(cart: Spot, herd: [Llama], ropes: [Rope]) -> Refusal? {
+  claim (result is none)
+    == (is_neatly_tied(cart, herd, ropes)
+      and every llama in 0..herd.size { has_path_to_cart(ropes, llama) })
+  claim if result is none { is_tethered(ropes, herd.size) }
+
   for at, rope in ropes {
     if not rope.is_among(herd.size) { return :no_such_knot }
     if not is_long_enough(cart, herd, rope) { return :too_far }

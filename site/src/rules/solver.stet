@@ -36,6 +36,8 @@ fn successors(
   position: Position,
   is_last_move: Bool = false,
 ) -> List<Position> {
+  require position.sacks.loads.size == layouts.corral(position.layout).herd.size
+
   var found = List<Position>(), can_set_off = false
   corral = layouts.corral(position.layout)
   for at, llama in corral.herd {
