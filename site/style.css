@@ -6,7 +6,7 @@
   --radius: 12px;
   --font-heading: "Iowan Old Style", "Palatino Linotype", Palatino, Georgia, serif;
   --paper: light-dark(#fff8ea, #241e29);
-  --secondary: light-dark(#f5e5c4, #3d3345);
+  --secondary: light-dark(#f8e9ca, #3d3345);
   --earth: light-dark(#e6c994, #75604f);
   --ink: #43291c;
   --burlap: #c98f45;
