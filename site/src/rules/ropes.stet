@@ -64,7 +64,6 @@ pub fn stranded(ropes: [Rope], herd_size: Size) -> List<Size> {
 
   var is_found = List.filled(herd_size, false)
   while next_along(ropes, is_found) is some(llama) {
-    invariant is_found.size == herd_size
     invariant every at in 0..herd_size {
       if is_found[at] { is_within(ropes, :llama(at), is_found.count(found => found)) }
     }

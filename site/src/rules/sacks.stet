@@ -90,12 +90,9 @@ fn Sacks.ripple(edit self, corral: Corral) -> Wave? {
 
   before = copy self
   for at, shrugger in shruggers {
-    invariant @loads.size == corral.herd.size and @handed_out == before.handed_out
     invariant every llama in 0..@loads.size {
       shruggers[..at].has(llama) or @loads[llama] >= before.loads[llama]
     }
-
-    invariant unrest(corral, @loads) <= unrest(corral, before.loads) - at
 
     @shrug(corral, shrugger)
   }
@@ -117,9 +114,6 @@ fn Sacks.overloaded(self, corral: Corral) -> List<Size> {
   var found = List<Size>()
   for llama, load in @loads {
     invariant every other in found { other < llama }
-    invariant every other in 0..llama {
-      found.has(other) == (@loads[other] > corral.herd[other].limit)
-    }
 
     if load > corral.herd[llama].limit { found.push(llama) }
   }
@@ -145,15 +139,8 @@ fn Sacks.shrug(edit self, corral: Corral, llama: Size) {
   proof a_shrug_brings_relief(corral, llama)
   for at, rope in corral.ropes {
     invariant unrest(corral, @loads) == unrest(corral, old @loads) - relief(corral, llama, at)
-    invariant @loads.size == corral.herd.size and @handed_out == old @handed_out
     invariant @loads.sum() + @returned == @handed_out
     invariant @loads[llama] == (old @loads)[llama] - rope_count(corral.ropes[..at], llama)
-    invariant @returned == old @returned + ropes_between(corral.ropes[..at], :llama(llama), :cart)
-    invariant every other in 0..@loads.size {
-      other == llama
-        or @loads[other]
-          == (old @loads)[other] + ropes_between(corral.ropes[..at], :llama(llama), :llama(other))
-    }
 
     if not rope.is_tied_to(:llama(llama)) { continue }
     proof unrest_after_change(corral, @loads, llama, -1, @loads.size)

@@ -65,22 +65,7 @@ proof fn some_rope_leads_cartward(ropes: [Rope], post: Post, steps: Int) {
   claim any rope in ropes { leads_cartward(ropes, rope, post, steps) }
   decreases steps + 1
 
-  if is_within(ropes, post, steps - 1) {
-    some_rope_leads_cartward(ropes, post, steps - 1)
-    prove every rope in ropes {
-      if leads_cartward(ropes, rope, post, steps - 1) { leads_cartward(ropes, rope, post, steps) }
-    } by {
-      is_within_more(ropes, rope.far_end(post), steps - 1, steps)
-    }
-  } else {
-    prove every rope in ropes {
-      if rope.is_tied_to(post) and is_within(ropes, rope.far_end(post), steps - 1) {
-        leads_cartward(ropes, rope, post, steps)
-      }
-    } by {
-      is_within_more(ropes, rope.far_end(post), steps - 1, steps)
-    }
-  }
+  if is_within(ropes, post, steps - 1) { some_rope_leads_cartward(ropes, post, steps - 1) }
 }
 
 proof fn relief_so_far(corral: Corral, llama: Size, count: Int) {
