@@ -5,8 +5,8 @@
 :root {
   --radius: 12px;
   --font-heading: "Iowan Old Style", "Palatino Linotype", Palatino, Georgia, serif;
-  --paper: light-dark(#fff8ea, #241e29);
-  --secondary: light-dark(#f8e9ca, #3d3345);
+  --paper: light-dark(#fff8ea, #18141c);
+  --secondary: light-dark(#f8e9ca, #2d2534);
   --earth: light-dark(#e6c994, #75604f);
   --ink: #43291c;
   --burlap: #c98f45;
