@@ -23,11 +23,11 @@ test "each rope is drawn between the posts that it joins" {
   expect drawn_rope(tab, 2) == "530,237 to 345,422"
 }
 
-test "a llama's face says whether it has too few sacks, too many or just enough" {
+test "a llama's face and tag say whether it has too few sacks, too many or just enough" {
   tab = open_muted("/?corral=3")
   expect tab.count(css("[aria-label=Kuzco] .hopeful")) == 1
   expect tab.count(css("[aria-label=Chaska] .sulky")) == 1
-  expect tab.count(css(".content")) == 3
+  expect tab.count(css(".content")) == 3 and tab.count(css(".tag.right")) == 3
 }
 
 fn is_ledger_balanced(tab: BrowserTab) -> Bool {

@@ -21,3 +21,13 @@ test "a sack flies in, the llama fumes, and then it shrugs" {
   expect tab.count(css(".flight, .indignant, .outcry")) == 0
   expect drawn_loads(tab, "Dolly Paco") == [2, 1]
 }
+
+test "a shrugged sack flies toward the llama at the other end of the rope" {
+  tab = open_muted("/?corral=5")
+  tab.click("Dolly")
+  wait(800ms)
+
+  // Yapa stands 185 to the right of Dolly, and 185 below her.
+  style = (tab.attribute(css(".flight"), "style") else "").replace(" ", "")
+  expect style.contains("--across:185px") and style.contains("--down:185px")
+}
