@@ -41,15 +41,59 @@ pub fn Corral.new(cart: Spot, take herd: List<Llama>, take ropes: List<Rope>) ->
   Corral { cart, herd, ropes }
 }
 
+// The knot is there, and moving it leaves the ropes neatly tied and nobody stranded.
+pub spec fn Corral.allows(self, retying: Retying) -> Bool {
+  retied(@ropes, retying) is some(tied)
+    and (every llama in 0..@herd.size { has_path_to_cart(tied, llama) })
+    and is_neatly_tied(@cart, @herd, tied)
+}
+
+// The knot that was named has moved to the post that was named, and nothing else has changed.
+pub spec fn Corral.is_retied_from(self, before: Corral, retying: Retying) -> Bool {
+  @herd == before.herd and @cart == before.cart and moves_one_end(before.ropes, @ropes, retying)
+}
+
+spec fn moves_one_end(before: [Rope], after: [Rope], retying: Retying) -> Bool {
+  retying.rope < before.size and after.size == before.size and every at, was in before {
+    if at == retying.rope {
+      (was.one == retying.from and after[at].joins(was.other, retying.to))
+        or (was.other == retying.from and after[at].joins(was.one, retying.to))
+    } else {
+      after[at] == was
+    }
+  }
+}
+
+// Whether this is a true reason to refuse the retying.
+pub spec fn Corral.has_reason(self, retying: Retying, refusal: Refusal) -> Bool {
+  tied = retied(@ropes, retying) else return refusal is :no_such_knot
+  has_fault(@cart, @herd, tied, refusal)
+}
+
+spec fn has_fault(cart: Spot, herd: [Llama], ropes: [Rope], fault: Refusal) -> Bool {
+  match fault {
+    :no_such_knot => any rope in ropes { not rope.is_among(herd.size) }
+    :too_far => any rope in ropes {
+      rope.is_among(herd.size) and not is_long_enough(cart, herd, rope)
+    }
+    :already_roped => any later in 0..ropes.size {
+      any earlier in 0..later { ropes[earlier].joins(ropes[later].one, ropes[later].other) }
+    }
+    :strands(lost) => not lost.is_empty() and every llama: Size {
+      lost.has(llama) == (llama < herd.size and not has_path_to_cart(ropes, llama))
+    }
+    :too_many_ropes(llama) => llama < herd.size and rope_count(ropes, llama) > herd[llama].limit + 1
+  }
+}
+
 // Returns the reason if the retying is refused.
 pub fn Corral.retie(edit self, retying: Retying) -> Refusal? {
-  spec proposed = retied(old @ropes, retying)
-  claim (result is none)
-    == (proposed is some(tied)
-      and (every llama in 0..@herd.size { has_path_to_cart(tied, llama) })
-      and is_neatly_tied(@cart, @herd, tied))
-  claim if result is none { proposed == @ropes } else { identical(self, old self) }
-  claim @herd == old @herd and @cart == old @cart
+  claim (result is none) == (old self).allows(retying)
+  claim if result is some(refusal) {
+    identical(self, old self) and @has_reason(retying, refusal)
+  } else {
+    @is_retied_from(old self, retying)
+  }
 
   tied = retied(@ropes, retying) else return :no_such_knot
   fault = first_fault(@cart, @herd, tied)
@@ -63,15 +107,7 @@ pub fn retied(ropes: [Rope], retying: Retying) -> List<Rope>? {
     == (retying.rope < ropes.size
       and ropes[retying.rope].is_tied_to(retying.from)
       and retying.to != retying.from)
-  claim if result is some(after) {
-    after.size == ropes.size and every at, was in ropes {
-      if at == retying.rope {
-        after[at].joins(was.far_end(retying.from), retying.to)
-      } else {
-        after[at] == was
-      }
-    }
-  }
+  claim if result is some(after) { moves_one_end(ropes, after, retying) }
 
   rope = try ropes.get(retying.rope)
   if not rope.is_tied_to(retying.from) or retying.to == retying.from { return none }
@@ -86,6 +122,7 @@ fn first_fault(cart: Spot, herd: [Llama], ropes: [Rope]) -> Refusal? {
     == (is_neatly_tied(cart, herd, ropes)
       and every llama in 0..herd.size { has_path_to_cart(ropes, llama) })
   claim if result is none { is_tethered(ropes, herd.size) }
+  claim if result is some(fault) { has_fault(cart, herd, ropes, fault) }
 
   for at, rope in ropes {
     if not rope.is_among(herd.size) { return :no_such_knot }

@@ -27,7 +27,13 @@ pub fn Game.add_sack(edit self, llama: Size) -> List<Wave>? {
 
 // Returns the reason if the retying is refused, and then it doesn't count as a move.
 pub fn Game.retie(edit self, retying: Retying) -> Refusal? {
-  claim if result is none { @moves == old @moves + 1 } else { identical(self, old self) }
+  claim (result is none) == (old @corral).allows(retying)
+  claim if result is some(refusal) {
+    identical(self, old self) and @corral.has_reason(retying, refusal)
+  } else {
+    @corral.is_retied_from(old @corral, retying) and @moves == old @moves + 1
+  }
+
   claim @sacks == old @sacks
 
   refusal = @corral.retie(retying)
