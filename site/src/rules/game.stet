@@ -1,6 +1,6 @@
 // One attempt at a corral: the moves that a player can make, and when the herd is ready.
 import ./corral { Corral, Refusal, Retying }
-import ./sacks { Sacks, Wave, is_cascade }
+import ./sacks { Sacks, Wave, is_cascade, start_of }
 
 pub type Game { pub readonly corral: Corral, pub readonly sacks: Sacks, pub readonly moves: Int }
   // Between moves, no llama is over its limit.
@@ -17,7 +17,11 @@ pub fn Game.add_sack(edit self, llama: Size) -> List<Wave>? {
     @moves == old @moves + 1 and @sacks.handed_out == old @sacks.handed_out + 1
   }
 
-  claim if result is some(waves) { is_cascade(@corral, waves, @sacks) }
+  claim if result is some(waves) {
+    start_of(waves, @sacks).has_one_more_than(old @sacks, llama)
+      and is_cascade(@corral, waves, @sacks)
+  }
+
   claim @corral == old @corral
 
   if not (try @corral.herd.get(llama)).is_at_gate() { return none }

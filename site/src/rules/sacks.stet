@@ -30,10 +30,9 @@ pub spec fn Sacks.is_settled(self, corral: Corral) -> Bool {
 // Gives a llama one sack, and returns the cascade that follows, which may be empty.
 pub fn Sacks.hand_to(edit self, corral: Corral, llama: Size) -> List<Wave> {
   proved require @loads.size == corral.herd.size and llama < @loads.size
-  spec loaded = (old @loads).with_item_at(llama, (old @loads)[llama] + 1)
   claim @handed_out == old @handed_out + 1
   claim @is_settled(corral)
-  claim loaded == (if result.is_empty() { @loads } else { result[0].before.loads })
+  claim start_of(result, self).has_one_more_than(old self, llama)
   claim is_cascade(corral, result, self)
 
   // No cascade goes on for ever, which would hang the page.
@@ -45,7 +44,7 @@ pub fn Sacks.hand_to(edit self, corral: Corral, llama: Size) -> List<Wave> {
   var waves = List<Wave>()
   while @ripple(corral) is some(wave) {
     invariant @loads.size == corral.herd.size and @handed_out == old @handed_out + 1
-    invariant loaded == (if waves.is_empty() { @loads } else { waves[0].before.loads })
+    invariant start_of(waves, self).has_one_more_than(old self, llama)
     invariant is_cascade(corral, waves, self)
     decreases unrest(corral, @loads)
 
@@ -54,6 +53,19 @@ pub fn Sacks.hand_to(edit self, corral: Corral, llama: Size) -> List<Wave> {
   }
 
   waves
+}
+
+// The herder has handed this llama one more sack, and no other sack has moved.
+pub spec fn Sacks.has_one_more_than(self, before: Sacks, llama: Size) -> Bool {
+  llama < before.loads.size
+    and @loads == before.loads.with_item_at(llama, before.loads[llama] + 1)
+    and @returned == before.returned
+    and @handed_out == before.handed_out + 1
+}
+
+// Where the sacks were before the first shrug of a cascade that leaves them at `end`.
+pub spec fn start_of(waves: [Wave], end: Sacks) -> Sacks {
+  if waves.is_empty() { end } else { waves[0].before }
 }
 
 // Each wave leads fairly to the next, and the last one to `end`.
