@@ -75,14 +75,42 @@ pub spec fn is_cascade(corral: Corral, waves: [Wave], end: Sacks) -> Bool {
   }
 }
 
-// The llamas that shrug are just those over their limits, and no other llama loses a sack.
+// The llamas that shrug are just those over their limits. Each sends one sack along each of its
+// ropes, to whoever is at the other end, and no other sack moves.
 pub spec fn Wave.is_fair(self, corral: Corral, after: Sacks) -> Bool {
-  @before.loads.size == corral.herd.size
+  are_the_overloaded(@shruggers, corral, @before)
     and after.loads.size == corral.herd.size
+    and after.returned == @before.returned + sacks_sent_to(:cart, corral.ropes, @shruggers)
     and every llama in 0..corral.herd.size {
-      is_over = @before.loads[llama] > corral.herd[llama].limit
-      @shruggers.has(llama) == is_over and (is_over or after.loads[llama] >= @before.loads[llama])
+      shed = if @shruggers.has(llama) { rope_count(corral.ropes, llama) } else { 0 }
+      caught = sacks_sent_to(:llama(llama), corral.ropes, @shruggers)
+      after.loads[llama] == @before.loads[llama] - shed + caught
     }
+}
+
+// The list has each llama that's over its limit once, and nothing else.
+spec fn are_the_overloaded(llamas: [Size], corral: Corral, sacks: Sacks) -> Bool {
+  sacks.loads.size == corral.herd.size
+    and (every llama in llamas { llama < corral.herd.size })
+    and (every llama in 0..corral.herd.size {
+      llamas.has(llama) == (sacks.loads[llama] > corral.herd[llama].limit)
+    })
+    and (every later in 0..llamas.size {
+      every earlier in 0..later { llamas[earlier] < llamas[later] }
+    })
+}
+
+spec fn sacks_sent_to(post: Post, ropes: [Rope], shruggers: [Size]) -> Int {
+  shruggers.sum(shrugger => ropes_between(ropes, :llama(shrugger), post))
+}
+
+// However the sacks are shared out, none is taken from the cart or from a llama within its limit.
+pub proof fn a_fair_wave_robs_nobody(corral: Corral, wave: Wave, after: Sacks) {
+  require wave.is_fair(corral, after)
+  claim after.returned >= wave.before.returned
+  claim every at, llama in corral.herd {
+    wave.before.loads[at] > llama.limit or after.loads[at] >= wave.before.loads[at]
+  }
 }
 
 // Plays one wave, or returns none if no llama is over its limit.
@@ -102,8 +130,11 @@ fn Sacks.ripple(edit self, corral: Corral) -> Wave? {
 
   before = copy self
   for at, shrugger in shruggers {
+    invariant @returned == before.returned + sacks_sent_to(:cart, corral.ropes, shruggers[..at])
     invariant every llama in 0..@loads.size {
-      shruggers[..at].has(llama) or @loads[llama] >= before.loads[llama]
+      shed = if shruggers[..at].has(llama) { rope_count(corral.ropes, llama) } else { 0 }
+      caught = sacks_sent_to(:llama(llama), corral.ropes, shruggers[..at])
+      @loads[llama] == before.loads[llama] - shed + caught
     }
 
     @shrug(corral, shrugger)
@@ -114,14 +145,7 @@ fn Sacks.ripple(edit self, corral: Corral) -> Wave? {
 
 fn Sacks.overloaded(self, corral: Corral) -> List<Size> {
   proved require @loads.size == corral.herd.size
-  claim every llama in result { llama < @loads.size }
-  claim every llama in 0..@loads.size {
-    result.has(llama) == (@loads[llama] > corral.herd[llama].limit)
-  }
-
-  claim every later in 0..result.size {
-    every earlier in 0..later { result[earlier] < result[later] }
-  }
+  claim are_the_overloaded(result, corral, self)
 
   var found = List<Size>()
   for llama, load in @loads {
