@@ -36,16 +36,24 @@ pub spec fn is_neatly_tied(cart: Spot, herd: [Llama], ropes: [Rope]) -> Bool {
     and (every llama in 0..herd.size { rope_count(ropes, llama) <= herd[llama].limit + 1 })
 }
 
+spec fn is_legal(cart: Spot, herd: [Llama], ropes: [Rope]) -> Bool {
+  is_neatly_tied(cart, herd, ropes)
+    and every llama in 0..herd.size { has_path_to_cart(ropes, llama) }
+}
+
 pub fn Corral.new(cart: Spot, take herd: List<Llama>, take ropes: List<Rope>) -> Corral? {
+  claim (result is not none) == is_legal(cart, herd, ropes)
+  claim if result is some(made) {
+    made.cart == cart and made.herd == herd and made.ropes == ropes
+  }
+
   if first_fault(cart, herd, ropes) is not none { return none }
   Corral { cart, herd, ropes }
 }
 
 // The knot is there, and moving it leaves the ropes neatly tied and nobody stranded.
 pub spec fn Corral.allows(self, retying: Retying) -> Bool {
-  retied(@ropes, retying) is some(tied)
-    and (every llama in 0..@herd.size { has_path_to_cart(tied, llama) })
-    and is_neatly_tied(@cart, @herd, tied)
+  retied(@ropes, retying) is some(tied) and is_legal(@cart, @herd, tied)
 }
 
 // The knot that was named has moved to the post that was named, and nothing else has changed.
@@ -118,9 +126,7 @@ pub fn retied(ropes: [Rope], retying: Retying) -> List<Rope>? {
 }
 
 fn first_fault(cart: Spot, herd: [Llama], ropes: [Rope]) -> Refusal? {
-  claim (result is none)
-    == (is_neatly_tied(cart, herd, ropes)
-      and every llama in 0..herd.size { has_path_to_cart(ropes, llama) })
+  claim (result is none) == is_legal(cart, herd, ropes)
   claim if result is none { is_tethered(ropes, herd.size) }
   claim if result is some(fault) { has_fault(cart, herd, ropes, fault) }
 

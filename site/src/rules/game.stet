@@ -6,7 +6,11 @@ pub type Game { pub readonly corral: Corral, pub readonly sacks: Sacks, pub read
   // Between moves, no llama is over its limit.
   claim @sacks.is_settled(@corral)
 
-pub fn Game.new(corral: Corral) -> Game { Game { corral, sacks: Sacks(corral), moves: 0 } }
+pub fn Game.new(corral: Corral) -> Game {
+  claim result.moves == 0 and result.corral == corral and result.sacks.is_untouched(corral)
+
+  Game { corral, sacks: Sacks(corral), moves: 0 }
+}
 
 // Returns the cascade, or none if the herder can't reach that llama.
 pub fn Game.add_sack(edit self, llama: Size) -> List<Wave>? {

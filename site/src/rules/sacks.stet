@@ -18,8 +18,17 @@ pub data Wave { before: Sacks, shruggers: List<Size> }
 
 // The sacks that the llamas start with count as handed out.
 pub fn Sacks.new(corral: Corral) -> Sacks {
+  claim result.is_untouched(corral)
+
   loads = corral.herd.map(llama => Int(llama.starts_with))
   Sacks { handed_out: loads.sum(), loads, returned: 0 }
+}
+
+// Each llama has just the sacks that it starts with, and the cart is empty.
+pub spec fn Sacks.is_untouched(self, corral: Corral) -> Bool {
+  @returned == 0
+    and @loads.size == corral.herd.size
+    and every at, llama in corral.herd { @loads[at] == llama.starts_with }
 }
 
 pub spec fn Sacks.is_settled(self, corral: Corral) -> Bool {
