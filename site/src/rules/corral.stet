@@ -164,6 +164,9 @@ pub fn possible_ropes(cart: Spot, herd: [Llama]) -> List<Rope> {
 }
 
 fn is_long_enough(cart: Spot, herd: [Llama], rope: Rope) -> Bool {
+  proved require rope.is_among(herd.size)
+  claim never panics
+
   spot_of(cart, herd, rope.one).is_beside(spot_of(cart, herd, rope.other))
 }
 
@@ -174,7 +177,20 @@ fn spot_of(cart: Spot, herd: [Llama], post: Post) -> Spot {
   }
 }
 
-pub fn Corral.spot(self, post: Post) -> Spot { spot_of(@cart, @herd, post) }
+pub fn Corral.spot(self, post: Post) -> Spot {
+  require post.is_among(@herd.size)
+  claim never panics
+  claim result == if post is :llama(llama) { @herd[llama].spot } else { @cart }
+
+  spot_of(@cart, @herd, post)
+}
+
+// No rope is ever stretched past a neighbor, or tied to the same post at both ends.
+pub proof fn ropes_join_neighbors(corral: Corral) {
+  claim every rope in corral.ropes {
+    rope.one != rope.other and corral.spot(rope.one).is_beside(corral.spot(rope.other))
+  }
+}
 
 // Every llama, and then the cart.
 pub fn Corral.posts(self) -> List<Post> {

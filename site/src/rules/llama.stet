@@ -7,6 +7,9 @@ pub type Column = Int where 0 <= it <= 6
 pub type Row = Int where 0 <= it <= 2
 
 pub fn Spot.is_beside(self, other: Spot) -> Bool {
+  spec steps_round = [(-2, 0), (-1, -1), (1, -1), (2, 0), (1, 1), (-1, 1)]
+  claim result == steps_round.has((other.column - @column, other.row - @row))
+
   across = (@column - other.column).abs()
   down = (@row - other.row).abs()
   (across == 2 and down == 0) or (across == 1 and down == 1)

@@ -33,6 +33,14 @@ pub fn Rope.far_end(self, post: Post) -> Post {
   if @one == post { @other } else { @one }
 }
 
+// The other claims use these three methods, as the code does, so a slip in one could fool both.
+pub proof fn a_rope_has_two_ends(one: Post, other: Post, a: Post, b: Post) {
+  spec rope = Rope { one, other }
+  claim rope.is_tied_to(a) == [one, other].has(a)
+  claim rope.far_end(one) == other and rope.far_end(other) == one
+  claim rope.joins(a, b) == (rope.is_tied_to(a) and rope.far_end(a) == b)
+}
+
 pub spec fn ropes_between(ropes: [Rope], a: Post, b: Post) -> Int {
   ropes.count(rope => rope.joins(a, b))
 }
