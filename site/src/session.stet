@@ -68,8 +68,8 @@ fn clear_the_air() {
 }
 
 fn save_score() {
-  (title, moves) = (copy @puzzle.title, @attempt.moves)
-  @saved_scores.change(it => it.record(title, moves))
+  (title, finished) = (copy @puzzle.title, copy @attempt)
+  @saved_scores.change(it => it.record(title, finished))
 }
 
 pub fn press(post: Post) {

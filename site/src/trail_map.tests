@@ -1,5 +1,5 @@
 import test_tabs { BrowserTab, css, open_tab, role }
-import ./playing { give, open_muted, retie, shown }
+import ./playing { follow_hints, give, open_muted, retie, shown }
 
 with test_tabs
 
@@ -41,6 +41,25 @@ test "the map keeps the best result, whatever comes after it" {
   win_the_long_way(tab)
   tab.click("Corrals")
   expect stars_at(tab, 2) == 3
+}
+
+test "what's saved is the number of moves that each win took" {
+  tab = open_muted("/?corral=2")
+  win_the_long_way(tab)
+  expect tab.stored(:local, "scores") == `{"fewest_moves":{"One for each rope":6}}`
+
+  tab.visit("/?corral=1")
+  give(tab, "Dolly Dolly Dolly")
+  expect tab.stored(:local, "scores")
+    == `{"fewest_moves":{"One for each rope":6,"The last straw":3}}`
+}
+
+test "nothing is saved for a game that's unfinished, or for a wild herd" {
+  tab = open_muted("/?corral=1")
+  give(tab, "Dolly Dolly")
+  tab.visit("/?wild=1")
+  follow_hints(tab)
+  expect tab.is_visible("Ready for the trail!") and tab.stored(:local, "scores") is none
 }
 
 test "two tabs that are played at once keep each other's stars" {

@@ -61,5 +61,8 @@ pub type Stars = Int where 1 <= it <= 3
 pub const leeway = 3
 
 pub fn stars(moves: Int, par: Int) -> Stars {
+  claim (result == 3) == (moves <= par)
+  claim (result == 1) == (moves - par > 3)
+
   if moves <= par { 3 } else if moves <= par + leeway { 2 } else { 1 }
 }
