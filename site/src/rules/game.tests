@@ -1,5 +1,6 @@
-import ./ropes { Post }
-import ./samples { fork }
+import random
+import ./model { Model, number_of }
+import ./samples { any_corral, fork }
 
 test "the herder only reaches the llamas at the gate" {
   var game = Game(fork())
@@ -24,39 +25,52 @@ test "a retying costs a move, unless it's refused" {
 
 expect [5, 6, 8, 9].map(moves => stars(moves, 5)) == [3, 2, 2, 1]
 
-type Index = Int where 0 <= it <= 3
-type Step = sacks(Index) | retie(rope: Index, moves_one: Bool, to: Index?)
+// The numbers wrap round, so that a step fits any corral.
+type Step = sacks(llama: u8, count: Few) | retie(rope: u8, moves_one: Bool, to: u8)
+type Few = Int where 1 <= it <= 4
 
-// A plain model, which settles one llama at a time, starting from the back of the herd.
-fn settle_slowly(corral: Corral, edit piles: List<Int>) {
-  posts = corral.posts()
-  while [3, 2, 1, 0].first_where(at => piles[at] > corral.herd[at].limit) is some(over) {
-    for at, post in posts {
-      if corral.ropes.any(rope => rope.joins(posts[over], post)) {
-        piles[over] -= 1
-        piles[at] += 1
+fn expect_to_match_model(corral: Corral, steps: [Step]) {
+  var game = Game(corral), plain = Model(corral)
+  at_gate = List.filled_by(corral.herd.size, at => at).filter(at => corral.herd[at].is_at_gate())
+  for step in steps {
+    match step {
+      :sacks(choice, count) => for _ in 0..count {
+        llama = at_gate[choice % at_gate.size]
+        expect game.add_sack(llama) is not none
+        plain = plain.with_sack(corral, llama) else panic("the model can't reach that llama")
+      }
+      :retie(choice, moves_one, target) => {
+        (rope, to) = (choice % corral.ropes.size, target % (corral.herd.size + 1))
+        ends = game.corral.ropes[rope]
+        (from, kept) = if moves_one { (ends.one, ends.other) } else { (ends.other, ends.one) }
+        next = plain.with_retying(corral, number_of(corral, kept), number_of(corral, from), to)
+        refusal = game.retie(Retying { rope, from, to: corral.posts()[to] })
+        expect (refusal is none) == (next is not none)
+        plain = next else plain
       }
     }
+
+    expect game.sacks.loads + [game.sacks.returned] == plain.piles
+    expect Model(game.corral).ropes == plain.ropes
+    expect game.is_won() == plain.is_won(corral)
   }
 }
 
 test "any run of moves leaves the sacks where a plain model does" (steps: List<Step>) {
-  var game = Game(fork(has: [2, 1, 1, 2]))
-  var piles: List<Int> = [2, 1, 1, 2, 0]
-  for step in steps {
-    match step {
-      :sacks(count) => for _ in 0..=count {
-        _ = game.add_sack(0)
-        piles[0] += 1
-        settle_slowly(game.corral, edit piles)
-      }
-      :retie(rope, moves_one, to) => {
-        ends = game.corral.ropes[rope]
-        from = if moves_one { ends.one } else { ends.other }
-        _ = game.retie(Retying { rope, from, to: to.map(llama => Post.llama(llama)) else :cart })
-      }
-    }
+  expect_to_match_model(fork(has: [2, 1, 1, 2]), steps)
+}
 
-    expect game.sacks.loads + [game.sacks.returned] == piles
+test "a long game in any corral goes as it does in a plain model" (seed: u32) {
+  var rng = random.new(seed), steps = List<Step>()
+  corral = any_corral(edit rng, 9)
+  for _ in 0..20 {
+    steps.push(:sacks(u8(rng.below(256)), rng.between(1, 4)))
+
+    // Most retyings that are picked at random are refused.
+    for _ in 0..10 {
+      steps.push(:retie(u8(rng.below(256)), rng.chance(0.5), u8(rng.below(256))))
+    }
   }
+
+  expect_to_match_model(corral, steps)
 }

@@ -1,6 +1,7 @@
 // Small corrals that the tests of the rules share.
+import random { Rng }
 import ./corral { Corral }
-import ./llama { Column, Llama, Load, Row, Spot }
+import ./llama { Column, Llama, Load, Row, Spot, highest_limit }
 import ./ropes { Rope }
 
 pub fn between(a: Size, b: Size) -> Rope { Rope { one: :llama(a), other: :llama(b) } }
@@ -27,4 +28,50 @@ pub fn fork(has: [Load] = [0, 0, 0, 0], wants: [Load] = [0, 0, 0, 1]) -> Corral 
 
   tied: List<Rope> = [between(0, 1), between(0, 2), between(1, 3), to_cart(3)]
   Corral(Spot { column: 2, row: 1 }, herd, tied) else panic("the fork is properly tied")
+}
+
+// A corral of any shape, with any limits and loads. One or two llamas are at the gate, and they may
+// come anywhere in the herd.
+pub fn any_corral(edit rng: Rng, most_llamas: Size) -> Corral {
+  herd_size = rng.between(1, most_llamas)
+  loop {
+    var spots = any_spots(edit rng, herd_size + 1)
+    rng.shuffle(edit spots)
+    tied = any_ropes(edit rng, spots)
+    var herd = List<Llama>()
+    for at, spot in spots[..herd_size] {
+      own_ropes = tied.count(rope => rope.is_tied_to(:llama(at)))
+      limit: Load = (own_ropes + rng.between(-1, 1)).clamp(0, highest_limit)
+      herd.push(llama_at(spot.column, spot.row, limit, has: rng.between(0, limit)))
+    }
+
+    if not herd.any(llama => llama.is_at_gate()) { continue }
+    if Corral(spots[herd_size], herd, tied) is some(corral) { return corral }
+  }
+}
+
+fn any_spots(edit rng: Rng, count: Int) -> List<Spot> {
+  gate_rows: List<Row> = if rng.chance(0.5) { [1] } else { [0, 2] }
+  var spots = gate_rows.map(row => Spot { column: 0, row })
+  while spots.size < count {
+    spot = Spot { column: rng.between(0, 6), row: rng.between(0, 2) }
+    if not spots.has(spot) and spots.any(other => other.is_beside(spot)) { spots.push(spot) }
+  }
+
+  spots
+}
+
+// The last spot is the cart's.
+fn any_ropes(edit rng: Rng, spots: [Spot]) -> List<Rope> {
+  var tied = List<Rope>()
+  for later, spot in spots {
+    for earlier in 0..later {
+      if not spot.is_beside(spots[earlier]) or rng.chance(0.35) { continue }
+      rope = if later == spots.size - 1 { to_cart(earlier) } else { between(earlier, later) }
+      tied.push(if rng.chance(0.5) { rope } else { Rope { one: rope.other, other: rope.one } })
+    }
+  }
+
+  rng.shuffle(edit tied)
+  tied
 }

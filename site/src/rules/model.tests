@@ -1,0 +1,70 @@
+// A plain model of the whole game, written from the rules in README.md. It reads a corral's fields
+// but calls none of the real rules, so that one slip can't be in both.
+import ./corral { Corral }
+import ./ropes { Post }
+
+// Posts are numbered as in the herd, and the cart comes last. Each has a pile of sacks. A rope has
+// its lower number first, and the ropes are sorted.
+pub data Model { ropes: List<(Int, Int)>, piles: List<Int> }
+
+pub fn Model.new(corral: Corral) -> Model {
+  ropes = corral.ropes.map(rope => pair(number_of(corral, rope.one), number_of(corral, rope.other)))
+  Model { ropes: ropes.sorted(), piles: corral.herd.map(llama => Int(llama.starts_with)) + [0] }
+}
+
+pub fn number_of(corral: Corral, post: Post) -> Int {
+  if post is :llama(llama) { llama } else { corral.herd.size }
+}
+
+fn pair(a: Int, b: Int) -> (Int, Int) { (min(a, b), max(a, b)) }
+
+// There are no waves here. The llamas shrug one at a time, starting from the back of the herd.
+pub fn Model.with_sack(self, corral: Corral, llama: Int) -> Model? {
+  if corral.herd.get(llama)?.spot.column != 0 { return none }
+
+  var piles = @piles
+  piles[llama] += 1
+  llamas = List.filled_by(corral.herd.size, at => at)
+  while llamas.last_where(at => piles[at] > corral.herd[at].limit) is some(over) {
+    for (a, b) in @ropes {
+      if a != over and b != over { continue }
+      piles[over] -= 1
+      piles[if a == over { b } else { a }] += 1
+    }
+  }
+
+  Model { ropes: @ropes, piles }
+}
+
+// The rope that joins `kept` to `from` is made to join it to `to`.
+pub fn Model.with_retying(self, corral: Corral, kept: Int, from: Int, to: Int) -> Model? {
+  if not are_neighbors(corral, kept, to) or @ropes.has(pair(kept, to)) { return none }
+
+  ropes = @ropes.map(rope => if rope == pair(kept, from) { pair(kept, to) } else { rope })
+  for at, llama in corral.herd {
+    if ropes.count(((a, b)) => a == at or b == at) > llama.limit + 1 { return none }
+  }
+
+  if not is_all_one_piece(ropes, @piles.size) { return none }
+  Model { ropes: ropes.sorted(), piles: @piles }
+}
+
+fn are_neighbors(corral: Corral, a: Int, b: Int) -> Bool {
+  one = corral.herd.get(a)?.spot else corral.cart
+  other = corral.herd.get(b)?.spot else corral.cart
+  (one.column - other.column).pow(2) + 3 * (one.row - other.row).pow(2) == 4
+}
+
+fn is_all_one_piece(ropes: [(Int, Int)], post_count: Size) -> Bool {
+  var pieces = List.filled_by(post_count, at => at)
+  for (a, b) in ropes {
+    (joining, joined) = (pieces[a], pieces[b])
+    pieces = pieces.map(piece => if piece == joining { joined } else { piece })
+  }
+
+  pieces.all(piece => piece == pieces[0])
+}
+
+pub fn Model.is_won(self, corral: Corral) -> Bool {
+  @piles[..corral.herd.size] == corral.herd.map(llama => Int(llama.wants))
+}
