@@ -68,3 +68,36 @@ fn is_all_one_piece(ropes: [(Int, Int)], post_count: Size) -> Bool {
 pub fn Model.is_won(self, corral: Corral) -> Bool {
   @piles[..corral.herd.size] == corral.herd.map(llama => Int(llama.wants))
 }
+
+fn Model.after_any_move(self, corral: Corral) -> List<Model> {
+  posts = List.filled_by(@piles.size, at => at)
+  var found = posts.filter_map(post => @with_sack(corral, post))
+  for (a, b) in @ropes {
+    found.append(posts.filter_map(to => @with_retying(corral, a, b, to)))
+    found.append(posts.filter_map(to => @with_retying(corral, b, a, to)))
+  }
+
+  found
+}
+
+// Every way that the herd can be loaded within `most_moves`, with the fewest moves that it takes.
+// This tries every move there is, with none of the solver's short cuts.
+pub fn Model.loads_in_reach(self, corral: Corral, most_moves: Int) -> Map<List<Int>, Int> {
+  var fewest = Map<List<Int>, Int>(), seen = Set.of([self])
+  var newest: List<Model> = [self]
+  for moves in 0..=most_moves {
+    for position in replace(edit newest, []) {
+      _ = fewest.get_or_insert(position.piles[..corral.herd.size], moves)
+      if moves == most_moves { continue }
+      for next in position.after_any_move(corral) {
+        if seen.add(next) { newest.push(next) }
+      }
+    }
+  }
+
+  fewest
+}
+
+pub fn Model.fewest_moves(self, corral: Corral, most_moves: Int) -> Int? {
+  @loads_in_reach(corral, most_moves).get(corral.herd.map(llama => Int(llama.wants)))
+}

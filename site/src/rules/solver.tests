@@ -1,5 +1,7 @@
-import ./llama { Load }
-import ./samples { fork }
+import random
+import ./llama { Llama, Load }
+import ./model { Model }
+import ./samples { any_corral, fork }
 
 test "a route can be sacks alone" {
   game = Game(fork(wants: [1, 1, 1, 0]))
@@ -45,4 +47,43 @@ test "the solver agrees with trying every move, for every load that the fork cou
   game = Game(fork(has: [1, 2, 0, 1], wants: wants))
   if game.is_won() { return }
   expect shortest_route(game, 5)?.length == fewest_moves_slowly(game, 5)
+}
+
+fn wanting(corral: Corral, loads: [Int]) -> Corral {
+  herd = List.filled_by(loads.size, at => Llama { ..corral.herd[at], wants: loads[at] })
+  Corral(corral.cart, herd, corral.ropes) else panic("the ropes haven't changed")
+}
+
+// Takes the solver's first move until none is left to take.
+fn expect_to_win_in(take game: Game, moves: Int) {
+  for left in reverse 1..=moves {
+    route = shortest_route(game, left) else panic("the solver has lost its way")
+    expect route.length == left
+    match route.first {
+      :add_sack(llama) => expect game.add_sack(llama) is not none
+      :retie(retying) => expect game.retie(retying) is none
+    }
+  }
+
+  expect game.is_won()
+}
+
+test "in any corral, the solver finds a route as short as the model's, and none shorter" (
+  seed: u32,
+) {
+  var rng = random.new(seed)
+  corral = any_corral(edit rng, 6)
+  in_reach = Model(corral).loads_in_reach(corral, 6)
+
+  // Loads that are picked at random are mostly out of reach.
+  at_random = corral.herd.map(llama => rng.between(0, llama.limit))
+  for loads in rng.sample(in_reach.keys(), 6) + [at_random] {
+    game = Game(wanting(corral, loads))
+    if game.is_won() { continue }
+    expect shortest_route(game, 6)?.length == in_reach.get(loads)
+
+    fewest = in_reach.get(loads) else continue
+    expect shortest_route(game, fewest - 1) is none
+    expect_to_win_in(game, fewest)
+  }
 }

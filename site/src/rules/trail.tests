@@ -1,4 +1,5 @@
 import ./game { Game }
+import ./model { Model }
 import ./solver { shortest_route }
 
 test "each corral can be loaded in par, and no sooner" {
@@ -6,6 +7,11 @@ test "each corral can be loaded in par, and no sooner" {
   game = Game(puzzle.corral)
   expect not game.is_won()
   expect shortest_route(game, puzzle.par)?.length == puzzle.par
+}
+
+test "trying every move finds the same par" {
+  puzzle = trail[each(0..trail.size)]
+  expect Model(puzzle.corral).fewest_moves(puzzle.corral, puzzle.par) == puzzle.par
 }
 
 test "nobody shares a spot" {
