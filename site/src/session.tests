@@ -66,3 +66,19 @@ test "the end of the trail leads to the wild herds, which can be won too" {
 test "a wild herd's address shows a friend the same herd" {
   expect open_tab("/?wild=4242").screen() == open_tab("/?wild=4242", browser: "friend").screen()
 }
+
+// The tests of the rules run as native code, and the page as JavaScript.
+test "the page makes the same herd 4242 as wild.tests pins" {
+  tab = open_muted("/?wild=4242")
+  expect shown(tab, "hgroup") == "Wild herd 4242 Fuego's gang"
+  expect shown(tab, ".moves") == "0 moves · par 5"
+
+  names = ["Fuego", "Bolt", "Sami", "Puka", "Rumi"]
+  expect names.map(name => tab.attribute(name, "aria-description") else "") == [
+    "Has 0, wants 2, limit 2. Roped to Bolt. At the gate.",
+    "Has 2, wants 2, limit 3. Roped to Fuego and Puka.",
+    "Has 3, wants 3, limit 3. Roped to Rumi.",
+    "Has 2, wants 2, limit 2. Roped to the cart, Rumi and Bolt.",
+    "Has 1, wants 3, limit 3. Roped to the cart, Sami and Puka.",
+  ]
+}
