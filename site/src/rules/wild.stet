@@ -1,4 +1,5 @@
-// Wild herds, which are made up from a number. The same number always gives the same puzzle.
+// Wild herds, which are made up from a number. The same number always gives the same puzzle, so
+// this only draws by `below` and `sample`, whose results Stet promises to keep between releases.
 import random { Rng }
 import ./corral { Corral, possible_ropes }
 import ./game { Game }
@@ -43,7 +44,11 @@ fn attempt_puzzle(edit rng: Rng) -> Puzzle? {
 
 fn retie_and_set_off(edit game: Game, edit rng: Rng) {
   var layouts = Layouts(game.corral)
-  if rng.choice(layouts.retyings(0)) is some((retying, _)) { _ = game.retie(retying) }
+  retyings = layouts.retyings(0)
+  if not retyings.is_empty() {
+    (retying, _) = retyings[rng.below(retyings.size)]
+    _ = game.retie(retying)
+  }
 
   // The llamas at the gate come first in the herd.
   llama = rng.below(game.corral.herd.count(member => member.is_at_gate()))
@@ -55,11 +60,11 @@ fn retie_and_set_off(edit game: Game, edit rng: Rng) {
 // Returns none if the ropes that it picked break a rule.
 fn random_corral(edit rng: Rng) -> Corral? {
   var spots = random_spots(edit rng)
-  cart = spots.remove(rng.between(2, spots.size - 1))
+  cart = spots.remove(2 + rng.below(spots.size - 2))
   chosen_names = rng.sample(names, spots.size)
   var herd = List<Llama>()
   for at, spot in spots {
-    limit: Load = rng.between(2, 3)
+    limit: Load = 2 + rng.below(2)
     herd.push(Llama { name: chosen_names[at], spot, limit, starts_with: limit - rng.below(3) })
   }
 
@@ -68,7 +73,7 @@ fn random_corral(edit rng: Rng) -> Corral? {
 
 // Six or seven neighboring spots, with those nearest the gate first.
 fn random_spots(edit rng: Rng) -> List<Spot> {
-  count = rng.between(6, 7)
+  count = 6 + rng.below(2)
   var spots: List<Spot> = [Spot { column: 0, row: rng.below(3) }]
   while spots.size < count {
     spot = Spot { column: rng.below(5), row: rng.below(3) }
