@@ -1,0 +1,45 @@
+import random { Rng }
+import ./layouts { Layouts }
+import ./model { Model }
+import ./wild { HerdNumber, wild_herd }
+
+fn play(edit game: Game, move: Move) {
+  match move {
+    :add_sack(llama) => expect game.add_sack(llama) is not none
+    :retie(retying) => expect game.retie(retying) is none
+  }
+}
+
+fn any_move(game: Game, edit rng: Rng) -> Move {
+  var layouts = Layouts(game.corral)
+  if rng.chance(0.3) and rng.choice(layouts.retyings(0)) is some((retying, _)) {
+    return :retie(retying)
+  }
+
+  :add_sack(rng.below(game.corral.herd.count(llama => llama.is_at_gate())))
+}
+
+fn can_make_par(game: Game, par: Int) -> Bool {
+  plain = Model { ..Model(game.corral), piles: game.sacks.loads + [game.sacks.returned] }
+  plain.fewest_moves(game.corral, par - game.moves) is not none
+}
+
+test "a hint keeps par in reach, or takes back just enough" (number: HerdNumber, seed: u32) {
+  puzzle = wild_herd(number)
+  var rng = random.new(seed), game = Game(puzzle.corral), history = undo.History<Game>.new()
+  for _ in 0..rng.below(8) {
+    history.record(game)
+    play(edit game, any_move(game, edit rng))
+    if game.is_won() { return }
+  }
+
+  match hint_for(game, history, puzzle.par) {
+    :play(move) => play(edit game, move)
+    :take_back(moves) => for _ in 0..moves {
+      expect not can_make_par(game, puzzle.par)
+      expect history.undo(edit game)
+    }
+  }
+
+  expect can_make_par(game, puzzle.par)
+}
