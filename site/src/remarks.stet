@@ -38,6 +38,7 @@ fn suggestion(hint: Hint, corral: Corral) -> Text {
     }
     :take_back(moves) =>
       "Par is out of reach from here. Undo {moves.with_noun("move", "moves")}, and ask me again."
+    :start_over => "Par is too far back for Undo. Start over, and ask me again."
   }
 }
 

@@ -3,18 +3,18 @@ import extra/undo
 import ./game { Game }
 import ./solver { Move, shortest_route }
 
-pub type Hint = play(Move) | take_back(Int)
+pub type Hint = play(Move) | take_back(Int) | start_over
 
 // The next move if par is still within reach, and otherwise how many moves to take back until it
-// is.
+// is. The history forgets its oldest moves, so after a very long game no number may be enough.
 pub fn hint_for(take game: Game, take history: undo.History<Game>, par: Int) -> Hint {
   if shortest_route(game, par - game.moves) is some(route) { return :play(route.first) }
 
   var moves_back = 0
   while history.undo(edit game) {
     moves_back += 1
-    if shortest_route(game, par - game.moves) is not none { break }
+    if shortest_route(game, par - game.moves) is not none { return :take_back(moves_back) }
   }
 
-  :take_back(moves_back)
+  :start_over
 }

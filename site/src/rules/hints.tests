@@ -1,6 +1,7 @@
 import random { Rng }
 import ./layouts { Layouts }
 import ./model { Model }
+import ./trail { trail }
 import ./wild { HerdNumber, wild_herd }
 
 fn play(edit game: Game, move: Move) {
@@ -39,7 +40,19 @@ test "a hint keeps par in reach, or takes back just enough" (number: HerdNumber,
       expect not can_make_par(game, puzzle.par)
       expect history.undo(edit game)
     }
+    :start_over => panic("every move can still be undone")
   }
 
   expect can_make_par(game, puzzle.par)
+}
+
+// The page's history has 1,000 steps. Here, par is lost at the second sack.
+test "when par is further back than Undo goes, a hint says to start over" {
+  puzzle = trail[4]
+  var game = Game(puzzle.corral), history = undo.History<Game>.new(max_steps: 3)
+  for _ in 0..4 { history.change(edit game, it => play(edit it, :add_sack(0))) }
+  expect hint_for(game, history, puzzle.par) == :take_back(3)
+
+  history.change(edit game, it => play(edit it, :add_sack(0)))
+  expect hint_for(game, history, puzzle.par) == :start_over
 }
