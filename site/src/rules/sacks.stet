@@ -146,10 +146,25 @@ fn Sacks.ripple(edit self, corral: Corral) -> Wave? {
       @loads[llama] == before.loads[llama] - shed + caught
     }
 
+    proof one_more_shrugs(corral, shruggers, at)
+    prove not shruggers[..at].has(shrugger)
     @shrug(corral, shrugger)
   }
 
   Wave { before, shruggers }
+}
+
+// What the next shrugger adds to a wave. It sends nothing to itself, since no rope is a loop.
+proof fn one_more_shrugs(corral: Corral, shruggers: [Size], at: Size) {
+  require at < shruggers.size
+
+  spec next = Post.llama(shruggers[at])
+  claim ropes_between(corral.ropes, next, next) == 0
+  claim every llama in 0..corral.herd.size {
+    sacks_sent_to(:llama(llama), corral.ropes, shruggers[..at + 1])
+      == sacks_sent_to(:llama(llama), corral.ropes, shruggers[..at])
+        + ropes_between(corral.ropes, next, :llama(llama))
+  }
 }
 
 fn Sacks.overloaded(self, corral: Corral) -> List<Size> {
