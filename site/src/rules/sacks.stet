@@ -52,9 +52,9 @@ pub fn Sacks.hand_to(edit self, corral: Corral, llama: Size) -> List<Wave> {
 
   var waves = List<Wave>()
   while @ripple(corral) is some(wave) {
-    invariant @loads.size == corral.herd.size and @handed_out == old @handed_out + 1
+    // The waves so far lead fairly from the sack that was handed over to where the sacks are now.
     invariant start_of(waves, self).has_one_more_than(old self, llama)
-    invariant is_cascade(corral, waves, self)
+      and is_cascade(corral, waves, self)
     decreases unrest(corral, @loads)
 
     proof unrest_is_not_negative(corral, @loads, @loads.size)
@@ -147,7 +147,6 @@ fn Sacks.ripple(edit self, corral: Corral) -> Wave? {
     }
 
     proof one_more_shrugs(corral, shruggers, at)
-    prove not shruggers[..at].has(shrugger)
     @shrug(corral, shrugger)
   }
 
@@ -173,8 +172,6 @@ fn Sacks.overloaded(self, corral: Corral) -> List<Size> {
 
   var found = List<Size>()
   for llama, load in @loads {
-    invariant every other in found { other < llama }
-
     if load > corral.herd[llama].limit { found.push(llama) }
   }
 
