@@ -11,33 +11,49 @@ It's a web page of HTML and SVG, written in Stet. Stet's pages are experimental,
     stet test           # runs the tests, some of which need Chromium
     stet release        # writes the site to site/dist
 
+After a change to the rules, the solver, the wild herds or Stet itself, run slow/every_wild_herd.sh too. It takes about seven minutes.
+
 ## The rules
 
 These are **proved**, for every corral and every run of moves.
 
-- The sacks on llamas plus those returned to the cart always equal the sacks handed out, even between the shrugs of a cascade. No count is ever negative.
-- A llama sheds only when it's over its limit. A shrug sends exactly one sack along each of its ropes, and between moves no llama is over its limit.
+- A game begins at no moves, with the corral's own ropes, each llama's starting load and an empty cart.
+- The sacks on llamas plus those returned to the cart always equal the sacks handed out, even between the shrugs of a cascade. No count of sacks is ever negative.
+- A sack can be handed to the llamas in the column beside the gate, and to no others. It goes to the llama that was named.
+- In each wave of a cascade, the llamas that shrug are just those over their limits. Each sends exactly one sack along each of its ropes, to whoever is at the other end, and no other sack moves. So no sack is ever taken from the cart, or from a llama within its limit.
+- Every cascade comes to an end, and between moves no llama is over its limit.
 - Every llama always has a rope path to the cart, and a retying that would leave one without is refused.
-- A retying moves one end of one rope, and no sacks. It's accepted whenever it keeps those paths and the limits on ropes below. A move that's refused changes nothing, and isn't counted.
-- A sack can be handed to the llamas in the column beside the gate, and to no others.
-- Every cascade comes to an end.
+- A retying moves the knot that was named to the post that was named, and no other knot or sack. It's accepted exactly when that knot is there, goes to another post, and keeps those paths and the limits on ropes below. The reason for a refusal is a true one, and if it's that llamas would be stranded, it names just those.
+- A sack or a retying counts as one move. A move that's refused changes nothing, and isn't counted.
 - The herd is ready exactly when every llama has the load that it wants.
-- Recording a result never makes a best score worse.
+- Recording a game that's won leaves its corral with the better of that game's moves and its earlier score, and changes no other corral's. A game that isn't won records nothing.
+- Par earns three stars, up to three moves more earns two, and any other win earns one.
 
 The brief left some things open, and this is how they were settled.
 
-- A rope only joins neighbors, and two neighbors share one rope at most.
+- A rope only joins neighbors, which are the six spots round one in a honeycomb. Two neighbors share one rope at most.
 - A llama can have at most one more rope than its limit. With more, it would have too few sacks to shrug.
 - A sack that's shrugged along a rope to the cart is returned, and stays there.
 - Sacks that a llama starts with count as handed out, and one that's in the air counts where it came from.
-- Undo and hints are free, and every corral is open from the start.
+- Undo and hints are free, and every corral is open from the start. Undo goes back 1,000 moves, and if par is further back than that, a hint says to start over.
+- A wild herd's address always gives the same puzzle, in later versions too. Scores are saved by a corral's title, so titles don't change either.
+
+## Where the proofs stop
+
+They cover `Game` and `Scores`, from what the page passes in to what it gets back. That the page passes the llama or the knot that was pressed, and records a game under the right title, is only tested. Scores that are read back from the browser are trusted, so one that's edited by hand counts.
+
+Nothing proves that a call can't panic. Indexes, overflow, and that a llama neither starts with nor wants more than its limit, are **checked at run time** wherever the compiler couldn't prove them.
 
 ## What's only tested
 
-- **Par and hints.** The solver is compared with trying every move in one small corral, up to five moves deep. It then checks the par of all 16 corrals and of 60 wild herds, and a page test wins each of the 16 in par by following the hints. That the search for a wild herd ends has only been seen on the herds that were tried.
-- **Where a whole cascade leaves the sacks,** against a plain model that settles the llamas in another order.
-- **Which spots are neighbors,** and that the llamas in reach are those drawn nearest the gate.
-- **All that the page shows and does:** the sacks, ropes and figures that are drawn, the playback of a cascade, dragging and touch, Undo, stars and saving. The tests run the code for sound, but nobody has listened to it.
+Several of these use rules/model.tests, a plain model of the game that calls none of its rules.
+
+- **Par,** and so "Nobody could do it in fewer moves". The model tries every move in all 16 corrals and in 560 wild herds, and slow/every_wild_herd.sh does that for all 99,999. The solver is also compared with it in generated corrals of up to six llamas, with one or two at the gate, up to six moves deep.
+- **Hints.** After random moves in wild herds, the model checks that a hint keeps par in reach, or takes back just enough. A page test wins each of the 16 corrals in par by following the hints.
+- **That each wild address gives a puzzle, and always the same one.** The tests pin one herd in full, on the page too, and 500 by a checksum. The slow script pins them all.
+- **That the order of the shrugs doesn't matter.** Long games in generated corrals of up to nine llamas are compared with the model, which settles one llama at a time.
+- **That the llamas in reach are those drawn nearest the gate,** on the trail and in 100 wild herds.
+- **All that the page shows and does:** the sacks, ropes, stars and figures that are drawn, the herder's words, the playback of a cascade, dragging and touch, Undo and saving. The tests run the code for sound, but nobody has listened to it.
 
 ## The files
 
@@ -45,6 +61,7 @@ The brief left some things open, and this is how they were settled.
 |-|-|
 | rules/ | The rules and their claims, with no vars or views. Read ropes, corral, sacks and game in that order. lemmas/sacks.stet shows why a cascade ends |
 | rules/solver, hints, trail, wild | The search for the fewest moves, and the puzzles |
+| rules/model.tests, samples.tests, census.tests | What the tests share: the plain model, sample corrals, and the checks of a wild herd |
 | session, playback, grip | The state: the game, the cascade that's being shown, and the pointer |
 | stage, curve, beats, remarks | Plain functions for the layout, the animation and the herder's words |
 | app, board, posts, rigging, panel | The main views |
