@@ -117,3 +117,14 @@ test "a knot can be dropped in the very corner of a llama's ring" {
   tab.pointer_up()
   expect tab.is_visible("Knot at Dolly, from Pisco")
 }
+
+// On this phone, that's a slip of 13 pixels.
+test "a finger that slips off a knot onto its llama doesn't hand over a sack" {
+  tab = open_muted("/?corral=16")
+  tab.resize(375, 667)
+  knot = Curve.between(Stage(trail[15].corral, true), :llama(0), :llama(2)).knot()
+  tab.finger_down(css(".board"), knot.x, knot.y)
+  tab.finger_move(css(".board"), knot.x - 34.0, knot.y)
+  tab.finger_up()
+  expect shown(tab, ".moves") == "0 moves · par 5"
+}
