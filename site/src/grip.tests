@@ -128,3 +128,28 @@ test "a finger that slips off a knot onto its llama doesn't hand over a sack" {
   tab.finger_up()
   expect shown(tab, ".moves") == "0 moves · par 5"
 }
+
+// The page and the browser each have their own idea of where a tap ends and a drag begins.
+// The last corral has the smallest knots.
+test "a slide of any length from a knot toward its own llama is no move" {
+  set_time_limit(120s)
+  tab = open_muted("/?corral=16")
+  (width, height) = each((375, 667), (667, 375))
+  tab.resize(width, height)
+  knot = middle_of(tab, each("Knot at Dolly, from Inca", "Knot at Dolly, from Luna"))
+  dolly = middle_of(tab, "Dolly")
+  for pixels in 3..=21 by 3 {
+    end = knot + (dolly - knot) * (F64(pixels) / knot.distance_to(dolly))
+    tab.finger_down(css("body"), knot.x, knot.y)
+    tab.finger_move(css("body"), end.x, end.y)
+    expect tab.count(css(".held")) == 1
+    tab.finger_up()
+    tab.press("escape")
+    expect shown(tab, ".moves") == "0 moves · par 5"
+  }
+}
+
+fn middle_of(tab: BrowserTab, target: Str) -> Point {
+  box = tab.bounding_box(target)
+  Point { x: box.x + box.width / 2.0, y: box.y + box.height / 2.0 }
+}
