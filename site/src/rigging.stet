@@ -43,6 +43,8 @@ view KnotButton(knot: Knot, rope: Rope, stage: Stage) {
     aria-pressed={session.held == knot}
     on.pointerdown={grip.take_by_pointer(knot, event)}
     on.pointermove={}
+    // The browser would take a short drag for a tap, and click the llama beside the knot.
+    on.touchend.prevent={}
     on.keydown.enter={grip.toggle(knot)}
     on.keydown.space.prevent={grip.toggle(knot)}
   >
