@@ -149,6 +149,20 @@ test "a slide of any length from a knot toward its own llama is no move" {
   }
 }
 
+test "with a knot held, a finger that slips toward a llama from any distance gives it no sack" {
+  set_time_limit(120s)
+  tab = open_muted("/?corral=16")
+  tab.resize(375, 667)
+  dolly = Stage(trail[15].corral, true).llamas[0]
+  for distance in 70..=160 by 15 {
+    tab.press_in("Knot at Kuzco, from Inca", "enter")
+    tab.finger_down(css(".board"), dolly.x + F64(distance), dolly.y - 75.0)
+    tab.finger_move(css(".board"), dolly.x + F64(distance) - 36.0, dolly.y - 75.0)
+    tab.finger_up()
+    expect tab.count(css(".held")) == 0 and shown(tab, ".moves") == "0 moves · par 5"
+  }
+}
+
 fn middle_of(tab: BrowserTab, target: Str) -> Point {
   box = tab.bounding_box(target)
   Point { x: box.x + box.width / 2.0, y: box.y + box.height / 2.0 }
