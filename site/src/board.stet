@@ -37,7 +37,8 @@ pub view Board() {
     on.pointerup={grip.release(event, @stage)}
     on.pointercancel={grip.cancel()}
   >
-    <g on.pointerdown={grip.cancel()}>
+    // A touch that puts a knot back mustn't go on to click a llama nearby.
+    <g on.pointerdown={grip.cancel()} on.touchend.prevent={}>
       <Scenery stage={@stage}/>
       <g transform={@stage.herder.translation()}><Herder/></g>
     </g>
