@@ -108,6 +108,17 @@ test "a finger's drag ties the rope, unless it's interrupted" {
   }
 }
 
+test "a knot that has been tapped can still be dragged" {
+  tab = open_new_knot()
+  stage = Stage(trail[4].corral, false)
+  knot = Curve.between(stage, :cart, :llama(1)).knot()
+  tab.tap(pisco_knot)
+  tab.finger_down(css(".board"), knot.x, knot.y)
+  tab.finger_move(css(".board"), stage.llamas[0].x, stage.llamas[0].y)
+  tab.finger_up()
+  expect tab.is_visible("Knot at Dolly, from Pisco") and shown(tab, ".moves") == "1 move · par 3"
+}
+
 test "a knot can be dropped in the very corner of a llama's ring" {
   tab = open_new_knot()
   dolly = Stage(trail[4].corral, false).llamas[0]
