@@ -108,15 +108,40 @@ test "a finger's drag ties the rope, unless it's interrupted" {
   }
 }
 
-test "a knot that has been tapped can still be dragged" {
-  tab = open_new_knot()
+fn expect_a_drag_to_retie(tab: BrowserTab) {
   stage = Stage(trail[4].corral, false)
   knot = Curve.between(stage, :cart, :llama(1)).knot()
-  tab.tap(pisco_knot)
   tab.finger_down(css(".board"), knot.x, knot.y)
   tab.finger_move(css(".board"), stage.llamas[0].x, stage.llamas[0].y)
   tab.finger_up()
   expect tab.is_visible("Knot at Dolly, from Pisco") and shown(tab, ".moves") == "1 move · par 3"
+}
+
+test "a knot that has been tapped can still be dragged" {
+  tab = open_new_knot()
+  tab.tap(pisco_knot)
+  expect_a_drag_to_retie(tab)
+}
+
+type Fiddle = tap | enter | escape
+
+test "each press lifts a knot or puts it back, and a drag works whatever came before it" {
+  set_time_limit(120s)
+  tab = open_new_knot()
+  var is_held = false
+  for _ in 0..2 {
+    fiddle = each(Fiddle.tap, Fiddle.enter, Fiddle.escape)
+    match fiddle {
+      :tap => tab.tap(pisco_knot)
+      :enter => tab.press_in(pisco_knot, "enter")
+      :escape => tab.press("escape")
+    }
+
+    is_held = fiddle != :escape and not is_held
+    expect tab.is_visible(css(".held")) == is_held
+  }
+
+  expect_a_drag_to_retie(tab)
 }
 
 test "a knot can be dropped in the very corner of a llama's ring" {
