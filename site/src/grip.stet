@@ -7,7 +7,7 @@ import ./stage { Point, Stage }
 // A press that moves fewer pixels than this isn't a drag.
 const wobble = 10.0
 
-data Press { pointer_id: Int, start: Point }
+data Press { pointer_id: Int, start: Point, was_held: Bool }
 
 var press: Press? = none
 
@@ -21,8 +21,9 @@ pub fn toggle(knot: Knot) {
 
 pub fn take_by_pointer(knot: Knot, event: PointerEvent) {
   if event.button != 0 { return }
-  toggle(knot)
-  @press = Press { pointer_id: event.id, start: on_screen(event) }
+  @press = Press { pointer_id: event.id, start: on_screen(event), was_held: session.held == knot }
+  @loose_end = none
+  session.pick_up(knot)
 }
 
 // The events here and below are the board's own.
@@ -37,10 +38,13 @@ pub fn follow(event: PointerEvent, stage: Stage) {
 }
 
 pub fn release(event: PointerEvent, stage: Stage) {
-  if @press?.pointer_id != event.id { return }
+  ended = @press else return
+  if ended.pointer_id != event.id { return }
   @press = none
-  if @loose_end is none { return }
-  if stage.post_at(on_stage(event, stage)) is some(post) {
+  if @loose_end is none {
+    // It wasn't a drag, and a second press puts a knot back.
+    if ended.was_held { session.put_back() }
+  } else if stage.post_at(on_stage(event, stage)) is some(post) {
     session.tie_to(post)
   } else {
     session.put_back()
