@@ -1,6 +1,6 @@
 import test_tabs { BrowserTab, css, open_tab }
 import ./curve { Curve }
-import ./playing { drawn_loads, give, open_muted, retie, shown }
+import ./playing { drawn_loads, give, hold_key, open_muted, retie, shown }
 import ./rules/trail { trail }
 
 with test_tabs
@@ -43,6 +43,13 @@ test "a knot can be retied from the keyboard" {
   tab.press_in(pisco_knot, "enter")
   tab.press_in("Dolly", "enter")
   expect shown(tab, ".news") == "The rope is now tied to Dolly."
+}
+
+test "a slow press of Enter ties a knot, and doesn't go on to hand over sacks" {
+  tab = open_new_knot()
+  tab.press_in(pisco_knot, "enter")
+  hold_key(tab, "Dolly", "enter", 2)
+  expect shown(tab, ".moves") == "1 move · par 3"
 }
 
 test "a retying that strands llamas is refused, and they're named and ringed" {

@@ -15,6 +15,13 @@ pub fn give(tab: BrowserTab, names: Str) {
   wait(30s)
 }
 
+pub fn hold_key(tab: BrowserTab, target: Str, key: Str, repeats: Int) {
+  tab.focus(target)
+  tab.key_down(key)
+  for _ in 0..repeats { tab.key_repeat(key) }
+  tab.key_up(key)
+}
+
 pub fn shown(tab: BrowserTab, selector: Str) -> Text { tab.texts(css(selector)).join(" | ") }
 
 // How many sacks are drawn on each llama's back.
