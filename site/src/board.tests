@@ -1,5 +1,5 @@
 import test_tabs { BrowserTab, css, wait }
-import ./playing { give, open_muted, retie, shown }
+import ./playing { give, hold_key, open_muted, retie, shown }
 
 with test_tabs
 
@@ -52,6 +52,22 @@ test "the herder explains each kind of refusal" {
   tab.visit("/?corral=16")
   retie(tab, "Luna, from Kuzco", "Tito")
   expect shown(tab, ".remark") == "With a limit of 1, Tito could never shrug a sack along 3 ropes."
+}
+
+fn screen_after_holding(key: Str, button: Int, has_knot: Bool, repeats: Int) -> Text {
+  tab = open_muted("/?corral=5")
+  if has_knot { tab.press_in("Knot at the cart, from Pisco", "enter") }
+  tab.focus("Dolly")
+  for _ in 0..button % tab.count(css(".board [role=button]")) { tab.press("tab") }
+  hold_key(tab, css(".board :focus"), key, repeats)
+  wait(30s)
+  tab.screen()
+}
+
+test "a key that's held on any llama, cart or knot does just what one press does" {
+  (key, button, has_knot) = (each("enter", "space"), each(0..10), each(false, true))
+  expect screen_after_holding(key, button, has_knot, 3)
+    == screen_after_holding(key, button, has_knot, 0)
 }
 
 test "random play never breaks the page" {
