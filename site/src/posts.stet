@@ -64,8 +64,8 @@ view PostButton(
     aria-label={name}
     aria-description={description}
     on.click={session.press(post)}
-    on.keydown.enter={session.press(post)}
-    on.keydown.space.prevent={session.press(post)}
+    on.keydown.enter={if not event.repeat { session.press(post) }}
+    on.keydown.space.prevent={if not event.repeat { session.press(post) }}
   >
     <rect class="halo" x="-76" y={top} width="152" height={bottom - top} rx="24"/>
     children()

@@ -45,8 +45,8 @@ view KnotButton(knot: Knot, rope: Rope, stage: Stage) {
     on.pointermove={}
     // The browser would take a short drag for a tap, and click the llama beside the knot.
     on.touchend.prevent={}
-    on.keydown.enter={grip.toggle(knot)}
-    on.keydown.space.prevent={grip.toggle(knot)}
+    on.keydown.enter={if not event.repeat { grip.toggle(knot) }}
+    on.keydown.space.prevent={if not event.repeat { grip.toggle(knot) }}
   >
     <circle class="reach" r="27"/>
     <g class="bead"><KnotFigure/></g>
