@@ -25,6 +25,15 @@ test "a llama carries sacks up to its limit, and then shrugs one onto its neighb
   expect shown(tab, ".news") == "Dolly got a sack. Dolly shrugged."
 }
 
+// A screen reader only reads the news out when its text changes.
+test "a second sack for the same llama is news too" {
+  tab = open_muted("/")
+  give(tab, "Dolly")
+  first = shown(tab, ".news")
+  give(tab, "Dolly")
+  expect shown(tab, ".news") != first and tab.has_text(css(".news"), "Dolly got a sack.")
+}
+
 test "pressing a llama that's out of reach costs nothing, and the herder says why" {
   tab = open_muted("/")
   give(tab, "Paco")
