@@ -1,5 +1,5 @@
 import test_tabs { css, open_tab, role, wait }
-import ./playing { drawn_loads, give, open_muted, shown }
+import ./playing { board_button, drawn_loads, give, open_muted, shown }
 
 with test_tabs
 
@@ -32,6 +32,16 @@ test "a second sack for the same llama is news too" {
   first = shown(tab, ".news")
   give(tab, "Dolly")
   expect shown(tab, ".news") != first and tab.has_text(css(".news"), "Dolly got a sack.")
+}
+
+test "every move is news, whatever came before it" (presses: List<u8>) {
+  tab = open_muted("/?corral=4")
+  for choice in presses {
+    (moves, news) = (shown(tab, ".moves"), shown(tab, ".news"))
+    tab.press_in(board_button(tab, choice), "enter")
+    if shown(tab, ".moves") == moves { continue }
+    expect shown(tab, ".news") != news and shown(tab, ".news") != ""
+  }
 }
 
 test "pressing a llama that's out of reach costs nothing, and the herder says why" {

@@ -1,5 +1,5 @@
 import test_tabs { BrowserTab, css, wait }
-import ./playing { give, hold_key, open_muted, retie, shown }
+import ./playing { board_button, give, hold_key, open_muted, retie, shown }
 
 with test_tabs
 
@@ -57,9 +57,7 @@ test "the herder explains each kind of refusal" {
 fn screen_after_holding(key: Str, button: Int, has_knot: Bool, repeats: Int) -> Text {
   tab = open_muted("/?corral=5")
   if has_knot { tab.press_in("Knot at the cart, from Pisco", "enter") }
-  tab.focus("Dolly")
-  for _ in 0..button % tab.count(css(".board [role=button]")) { tab.press("tab") }
-  hold_key(tab, css(".board :focus"), key, repeats)
+  hold_key(tab, board_button(tab, button), key, repeats)
   wait(30s)
   tab.screen()
 }

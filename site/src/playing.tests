@@ -15,6 +15,13 @@ pub fn give(tab: BrowserTab, names: Str) {
   wait(30s)
 }
 
+// The name of a llama, the cart or a knot, which follow the scenery and the ropes on the board. The
+// number wraps round.
+pub fn board_button(tab: BrowserTab, number: Int) -> Text {
+  at = number % tab.count(css(".board > [role=button]"))
+  tab.name_of(css(".board > [role=button]:nth-child({3 + at})"))
+}
+
 pub fn hold_key(tab: BrowserTab, target: Str, key: Str, repeats: Int) {
   tab.focus(target)
   tab.key_down(key)
