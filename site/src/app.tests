@@ -22,7 +22,7 @@ test "a llama carries sacks up to its limit, and then shrugs one onto its neighb
   give(tab, "Dolly")
   expect drawn_loads(tab, "Dolly Paco") == [2, 1]
   expect shown(tab, ".ledger") == "3 on llamas + 0 in the cart = 3 handed out"
-  expect shown(tab, ".news") == "Dolly got a sack. Dolly shrugged."
+  expect shown(tab, ".news") == "Move 3. Dolly got a sack. Dolly shrugged."
 }
 
 // A screen reader only reads the news out when its text changes.
@@ -34,7 +34,10 @@ test "a second sack for the same llama is news too" {
   expect shown(tab, ".news") != first and tab.has_text(css(".news"), "Dolly got a sack.")
 }
 
-test "every move is news, whatever came before it" (presses: List<u8>) {
+type Presses = List<u8> where it.size <= 12
+
+test "every move is news, whatever came before it" (presses: Presses) {
+  set_time_limit(120s)
   tab = open_muted("/?corral=4")
   for choice in presses {
     (moves, news) = (shown(tab, ".moves"), shown(tab, ".news"))

@@ -42,7 +42,7 @@ test "a knot can be retied from the keyboard" {
   tab = open_new_knot()
   tab.press_in(pisco_knot, "enter")
   tab.press_in("Dolly", "enter")
-  expect shown(tab, ".news") == "The rope is now tied to Dolly."
+  expect shown(tab, ".news") == "Move 1. The rope is now tied to Dolly."
 }
 
 test "a slow press of Enter ties a knot, and doesn't go on to hand over sacks" {

@@ -67,6 +67,9 @@ fn clear_the_air() {
   @news = ""
 }
 
+// A screen reader only speaks when the text changes, so the number tells two like moves apart.
+fn announce(report: Str) { @news = "Move {@attempt.moves}. {report}" }
+
 fn save_score() {
   (title, finished) = (copy @puzzle.title, copy @attempt)
   @saved_scores.change(it => it.record(title, finished))
@@ -85,7 +88,7 @@ fn add_sack(llama: Size) {
   }
 
   @remark = :advice
-  @news = cascade_report(@attempt.corral, llama, waves)
+  announce(cascade_report(@attempt.corral, llama, waves))
   playback.play(beats_of(@attempt.corral, before.sacks, llama, waves))
   @history.record(before)
   if @attempt.is_won() and @open_at is :corral(_) { save_score() }
@@ -126,7 +129,7 @@ pub fn tie_to(post: Post) {
 
   @history.record(before)
   clear_the_air()
-  @news = "The rope is now tied to {name_of(@attempt.corral, post)}."
+  announce("The rope is now tied to {name_of(@attempt.corral, post)}.")
 }
 
 pub action ask_for_hint() {
