@@ -192,6 +192,17 @@ pub proof fn ropes_join_neighbors(corral: Corral) {
   }
 }
 
+// `allows` shares these two checks with the code, so if one were too strict, both would refuse a
+// fair retying.
+pub proof fn a_rope_can_join_any_neighbors(corral: Corral, one: Post, other: Post) {
+  require if one is :llama(llama) { llama < corral.herd.size }
+  require if other is :llama(llama) { llama < corral.herd.size }
+  require corral.spot(one).is_beside(corral.spot(other))
+
+  spec rope = Rope { one, other }
+  claim rope.is_among(corral.herd.size) and is_long_enough(corral.cart, corral.herd, rope)
+}
+
 // Every llama, and then the cart.
 pub fn Corral.posts(self) -> List<Post> {
   List.filled_by(@herd.size, llama => Post.llama(llama)) + [Post.cart]
