@@ -27,6 +27,7 @@ pub fn Game.add_sack(edit self, llama: Size) -> List<Wave>? {
   }
 
   claim @corral == old @corral
+  claim terminates
 
   if not (try @corral.herd.get(llama)).is_at_gate() { return none }
   @moves += 1
@@ -43,6 +44,7 @@ pub fn Game.retie(edit self, retying: Retying) -> Refusal? {
   }
 
   claim @sacks == old @sacks
+  claim terminates
 
   refusal = @corral.retie(retying)
   if refusal is none { @moves += 1 }
