@@ -42,5 +42,9 @@ pub fn Scores.stars_for(self, puzzle: Puzzle) -> Int {
 }
 
 pub fn Scores.first_unfinished(self) -> Size? {
+  // A win counts, however few stars it earned.
+  claim if result is some(at) { at < trail.size and not @fewest_moves.has(trail[at].title) }
+  claim every at in 0..(result else trail.size) { @fewest_moves.has(trail[at].title) }
+
   trail.find_where(puzzle => @stars_for(puzzle) == 0)
 }
