@@ -11,7 +11,7 @@ It's a web page of HTML and SVG, written in Stet. Stet's pages are experimental,
     stet test           # runs the tests, some of which need Chromium
     stet release        # writes the site to site/dist
 
-After a change to the rules, the solver, the wild herds or Stet itself, run slow/every_wild_herd.sh too. It takes about seven minutes.
+After a change to the rules, the solver, the wild herds or Stet itself, run slow/every_wild_herd.sh too. It takes about seven minutes, or eleven with `--js`, which checks the herds as the page's JavaScript makes them.
 
 ## The rules
 
@@ -50,7 +50,7 @@ Several of these use rules/model.tests, a plain model of the game that calls non
 
 - **Par,** and so "Nobody could do it in fewer moves". The model tries every move in all 16 corrals and in 560 wild herds, and slow/every_wild_herd.sh does that for all 99,999. The solver is also compared with it in generated corrals of up to six llamas, with one or two at the gate, up to six moves deep.
 - **Hints.** After random moves in wild herds, the model checks that a hint keeps par in reach, or takes back just enough. A page test wins each of the 16 corrals in par by following the hints.
-- **That each wild address gives a puzzle, and always the same one.** The tests pin one herd in full, on the page too, and 500 by a checksum. The slow script pins them all.
+- **That each wild address gives a puzzle, and always the same one.** The tests pin one herd in full, on the page too, and 500 by a checksum. The slow script pins them all, as native code or as JavaScript.
 - **That the order of the shrugs doesn't matter.** Long games in generated corrals of up to nine llamas are compared with the model, which settles one llama at a time.
 - **That the llamas in reach are those drawn nearest the gate,** on the trail and in 100 wild herds.
 - **All that the page shows and does:** the sacks, ropes, stars and figures that are drawn, the herder's words, the playback of a cascade, dragging and touch, Undo and saving. The tests run the code for sound, but nobody has listened to it.

@@ -1,6 +1,7 @@
 #!/bin/sh
 # Checks all 99,999 wild herds, which takes about seven minutes on four cores. Run it after a change
-# to the rules, the solver, wild.stet or Stet itself.
+# to the rules, the solver, wild.stet or Stet itself. With --js it checks them as JavaScript, which
+# is what the page runs, in about eleven minutes.
 set -eu
 cd "$(dirname "$0")/.."
 
@@ -30,4 +31,4 @@ END
   expect_checksum 75_001 99_999 3_329_125_303
 } > "$tests"
 
-stet test "$tests"
+stet test "$@" "$tests"
