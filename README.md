@@ -2,7 +2,7 @@
 
 A puzzle about loading a roped herd of llamas. Each wants an exact number of sacks, and you can only reach those at the gate. A llama that's given more than its limit shrugs one sack along each of its ropes, which may set off others.
 
-Press a llama at the gate to add a sack. To retie a rope, drag one of its knots, or press the knot and then its new owner. Tab and Enter work too. There's a trail of 16 corrals, and 99,999 wild herds that are made up from the number in their address. Par is the fewest moves possible, and earns three stars. Your best results on the trail are kept in the browser, but a game that's half played isn't.
+Press a llama at the gate to add a sack. To retie a rope, drag one of its knots, or press the knot and then its new owner. Tab and Enter work too, and a key that's held on a llama or a knot counts as one press. There's a trail of 16 corrals, and 99,999 wild herds that are made up from the number in their address. Par is the fewest moves possible, and earns three stars. Your best results on the trail are kept in the browser, but a game that's half played isn't.
 
 It's a web page of HTML and SVG, written in Stet. Stet's pages are experimental, and this one has only been tried in Chromium.
 
@@ -13,6 +13,16 @@ It's a web page of HTML and SVG, written in Stet. Stet's pages are experimental,
 
 After a change to the rules, the solver, the wild herds or Stet itself, run slow/every_wild_herd.sh too. It takes about seven minutes, or eleven with `--js`, which checks the herds as the page's JavaScript makes them.
 
+## Questions for the owner
+
+SPEC.md doesn't settle these.
+
+- **Should a half-played game be kept?** A reload, Back or opening another corral drops it without asking. It could be saved for each corral instead.
+- **Should Undo take back Start over?** Today it can't, and the R key alone starts over, so one stray key ends a game.
+- **Should a win in a wild herd be kept?** It shows its stars, but only the trail's are saved.
+- **Should saved scores be checked?** One that's edited by hand counts, even if it's -4 moves. If one entry can't be read, all the stars are gone from the page, and the next win moves the old text to the key "scores.unread". Saving each win's moves and replaying them would catch a false score.
+- **Should it be fully playable by a screen reader?** Each move is announced, and each llama is described. But Undo and Start over aren't announced, only a green ring shows who can take a knot, and a knot ignores a click that comes with no pointer or key. Nobody has tried it with a real one.
+
 ## The rules
 
 These are **proved**, for every corral and every run of moves.
@@ -21,13 +31,14 @@ These are **proved**, for every corral and every run of moves.
 - The sacks on llamas plus those returned to the cart always equal the sacks handed out, even between the shrugs of a cascade. No count of sacks is ever negative.
 - A sack can be handed to the llamas in the column beside the gate, and to no others. It goes to the llama that was named.
 - In each wave of a cascade, the llamas that shrug are just those over their limits. Each sends exactly one sack along each of its ropes, to whoever is at the other end, and no other sack moves. So no sack is ever taken from the cart, or from a llama within its limit.
-- Every cascade comes to an end, and between moves no llama is over its limit.
+- Every move comes to an end, with its cascade, and between moves no llama is over its limit.
 - Every llama always has a rope path to the cart, and a retying that would leave one without is refused.
 - A retying moves the knot that was named to the post that was named, and no other knot or sack. It's accepted exactly when that knot is there, goes to another post, and keeps those paths and the limits on ropes below. The reason for a refusal is a true one, and if it's that llamas would be stranded, it names just those.
 - A sack or a retying counts as one move. A move that's refused changes nothing, and isn't counted.
 - The herd is ready exactly when every llama has the load that it wants.
 - Recording a game that's won leaves its corral with the better of that game's moves and its earlier score, and changes no other corral's. A game that isn't won records nothing.
 - Par earns three stars, up to three moves more earns two, and any other win earns one.
+- The first corral that's still to do is the first on the trail with no score.
 
 The brief left some things open, and this is how they were settled.
 
