@@ -57,3 +57,10 @@ pub fn follow_hints(tab: BrowserTab) {
 
   wait(30s)
 }
+
+pub fn stars_on_map(tab: BrowserTab) -> Text {
+  tab.click("Corrals")
+  total = shown(tab, ".total")
+  tab.click("Close")
+  total
+}

@@ -1,5 +1,5 @@
-import test_tabs { BrowserTab, css, open_tab, role }
-import ./playing { follow_hints, give, open_muted, retie, shown }
+import test_tabs { BrowserTab, css, open_blank_tab, role }
+import ./playing { follow_hints, give, open_muted, retie, shown, stars_on_map }
 
 with test_tabs
 
@@ -69,4 +69,26 @@ test "two tabs that are played at once keep each other's stars" {
   give(other, "Inca Inca")
   one.click("Corrals")
   expect shown(one, ".total") == "6 of 48 stars"
+}
+
+fn open_with_scores(entries: Str) -> BrowserTab {
+  tab = open_blank_tab()
+  tab.store(:local, "sound", "false")
+  tab.store(:local, "scores", `{"fewest_moves":{` + entries + `}}`)
+  tab.visit("/")
+  tab
+}
+
+test "two bad scores leave a good one standing, and a win replaces a bad one" {
+  tab = open_with_scores(`"Pass it on":3,"One for each rope":"x","The last straw":-4`)
+  expect stars_on_map(tab) == "3 of 48 stars" and tab.address() == "/?corral=1"
+
+  give(tab, "Dolly Dolly Dolly")
+  expect stars_on_map(tab) == "6 of 48 stars"
+  tab.reload()
+  expect stars_on_map(tab) == "6 of 48 stars"
+}
+
+test "a score below par earns no stars" {
+  expect stars_on_map(open_with_scores(`"Pass it on":3,"The last straw":-4`)) == "3 of 48 stars"
 }
