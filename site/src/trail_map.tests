@@ -92,3 +92,36 @@ test "two bad scores leave a good one standing, and a win replaces a bad one" {
 test "a score below par earns no stars" {
   expect stars_on_map(open_with_scores(`"Pass it on":3,"The last straw":-4`)) == "3 of 48 stars"
 }
+
+// What might stand where a score should be, and its stars in a corral whose par is 3.
+const edited_scores: List<(Text, Int)> = [
+  ("3", 3),
+  (" 4 ", 2),
+  ("6.0", 2),
+  ("7", 1),
+  ("1e30", 1),
+  ("2", 0),
+  ("0", 0),
+  ("3.5", 0),
+  (`"3"`, 0),
+  ("null", 0),
+  ("[3,3]", 0),
+  (`{"moves":3}`, 0),
+  ("", 0),
+  ("3x", 0),
+  (`"x`, 0),
+  ("}}", 0),
+]
+
+test "whatever stands in one score's place, the others keep their stars, even after a save" {
+  set_time_limit(120s)
+  (score, stars) = edited_scores[each(0..edited_scores.size)]
+  var entries: List<Text> = [`"One for each rope":6`, `"The great caravan":5`]
+  entries.insert(each(0..=2), `"Pass it on":` + score)
+  tab = open_with_scores(entries.join(","))
+  expect stars_on_map(tab) == "{5 + stars} of 48 stars"
+
+  give(tab, "Dolly Dolly Dolly")
+  tab.reload()
+  expect stars_on_map(tab) == "{8 + stars} of 48 stars"
+}
