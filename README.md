@@ -20,7 +20,6 @@ SPEC.md doesn't settle these.
 - **Should a half-played game be kept?** A reload, Back or opening another corral drops it without asking. It could be saved for each corral instead.
 - **Should Undo take back Start over?** Today it can't, and the R key alone starts over, so one stray key ends a game.
 - **Should a win in a wild herd be kept?** It shows its stars, but only the trail's are saved.
-- **Should saved scores be checked?** One that's edited by hand counts, even if it's -4 moves. If one entry can't be read, all the stars are gone from the page, and the next win moves the old text to the key "scores.unread". Saving each win's moves and replaying them would catch a false score.
 - **Should it be fully playable by a screen reader?** Each move is announced, and each llama is described. But Undo and Start over aren't announced, only a green ring shows who can take a knot, and a knot ignores a click that comes with no pointer or key. Nobody has tried it with a real one.
 
 ## The rules
@@ -48,10 +47,11 @@ The brief left some things open, and this is how they were settled.
 - Sacks that a llama starts with count as handed out, and one that's in the air counts where it came from.
 - Undo and hints are free, and every corral is open from the start. Undo goes back 1,000 moves, and if par is further back than that, a hint says to start over.
 - A wild herd's address always gives the same puzzle, in later versions too. Scores are saved by a corral's title, so titles don't change either.
+- A saved score that isn't a whole number, or is below its corral's par, counts as no score, and the next win there replaces it. Every other score stands. A believable score is trusted, even if it was edited by hand.
 
 ## Where the proofs stop
 
-They cover `Game` and `Scores`, from what the page passes in to what it gets back. That the page passes the llama or the knot that was pressed, and records a game under the right title, is only tested. Scores that are read back from the browser are trusted, so one that's edited by hand counts.
+They cover `Game` and `Scores`, from what the page passes in to what it gets back. That the page passes the llama or the knot that was pressed, and records a game under the right title, is only tested.
 
 Nothing proves that a call can't panic. Indexes, overflow, and that a llama neither starts with nor wants more than its limit, are **checked at run time** wherever the compiler couldn't prove them.
 

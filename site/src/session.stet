@@ -10,9 +10,9 @@ import ./rules/corral { Retying }
 import ./rules/game { Game }
 import ./rules/hints { hint_for }
 import ./rules/ropes { Knot, Post }
-import ./rules/scores { Scores }
+import ./rules/scores { Scores, read_scores }
 
-live saved_scores = storage.slot("scores", Scores {})
+live saved_scores = storage.slot("scores", Scores {}, from_text: read_scores)
 pub live best = @saved_scores.value
 
 pub var open_at = addressed()
