@@ -2,7 +2,7 @@
 
 A puzzle about loading a roped herd of llamas. Each wants an exact number of sacks, and you can only reach those at the gate. A llama that's given more than its limit shrugs one sack along each of its ropes, which may set off others.
 
-Press a llama at the gate to add a sack. To retie a rope, drag one of its knots, or press the knot and then its new owner. Tab and Enter work too, and a key that's held on a llama or a knot counts as one press. There's a trail of 16 corrals, and 99,999 wild herds that are made up from the number in their address. Par is the fewest moves possible, and earns three stars. Your best results on the trail are kept in the browser, but a game that's half played isn't.
+Press a llama at the gate to add a sack. To retie a rope, drag one of its knots, or press the knot and then its new owner. Tab and Enter work too, and a key that's held on a llama or a knot counts as one press. There's a trail of 16 corrals, and 99,999 wild herds that are made up from the number in their address. Par is the fewest moves possible, and earns three stars. Your best results on the trail are kept in the browser, and so are your half-played games.
 
 It's a web page of HTML and SVG, written in Stet. Stet's pages are experimental, and this one has only been tried in Chromium.
 
@@ -12,15 +12,6 @@ It's a web page of HTML and SVG, written in Stet. Stet's pages are experimental,
     stet release        # writes the site to site/dist
 
 After a change to the rules, the solver, the wild herds or Stet itself, run slow/every_wild_herd.sh too. It takes about seven minutes, or eleven with `--js`, which checks the herds as the page's JavaScript makes them.
-
-## Questions for the owner
-
-SPEC.md doesn't settle these.
-
-- **Should a half-played game be kept?** A reload, Back or opening another corral drops it without asking. It could be saved for each corral instead.
-- **Should Undo take back Start over?** Today it can't, and the R key alone starts over, so one stray key ends a game.
-- **Should a win in a wild herd be kept?** It shows its stars, but only the trail's are saved.
-- **Should it be fully playable by a screen reader?** Each move is announced, and each llama is described. But Undo and Start over aren't announced, only a green ring shows who can take a knot, and a knot ignores a click that comes with no pointer or key. Nobody has tried it with a real one.
 
 ## The rules
 
@@ -45,9 +36,17 @@ The brief left some things open, and this is how they were settled.
 - A llama can have at most one more rope than its limit. With more, it would have too few sacks to shrug.
 - A sack that's shrugged along a rope to the cart is returned, and stays there.
 - Sacks that a llama starts with count as handed out, and one that's in the air counts where it came from.
-- Undo and hints are free, and every corral is open from the start. Undo goes back 1,000 moves, and if par is further back than that, a hint says to start over.
+- Undo and hints are free, and every corral is open from the start. Undo goes back 1,000 steps, and if par is further back than that, a hint says to start over.
+- Start over is one step, which Undo takes back with the game, its count of moves and the steps before it. That lasts until the player reloads or leaves the corral. At no moves, Start over does nothing.
 - A wild herd's address always gives the same puzzle, in later versions too. Scores are saved by a corral's title, so titles don't change either.
 - A saved score that isn't a whole number, or is below its corral's par, counts as no score, and the next win there replaces it. Every other score stands. A believable score is trusted, even if it was edited by hand.
+- Wins in wild herds aren't saved.
+- Each corral of the trail keeps its unfinished game, and so does one wild herd, the last that a move was made in. Undo and Start over aren't moves, so they never take that place from another herd.
+- A game reopens as it was left, with any cascade finished, and Undo goes back through its last 1,000 moves. A game that's won isn't kept. One that can't be read, or that legal moves couldn't have reached, is dropped, and no other is.
+- With two tabs open, each plays its own game, and the latest change to a corral is the one that's kept. Opening a corral changes nothing.
+- If the browser won't save, the game can still be played, and it reopens as it was last saved.
+- A screen reader is told of each move, Undo and Start over, with the count of moves. While a knot is held, each llama's description and the cart's says whether it can take that knot. A click that comes with no pointer or key works on a knot as Enter does. **No real screen reader has been tried.**
+- A llama's tag marks the load that it wants, and too few, right and too many differ by more than color. Labels keep clear of knots. In a window of 375 by 600, labels are at least 11 pixels and each knot's target at least 24, with no scrolling.
 
 ## Where the proofs stop
 
