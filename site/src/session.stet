@@ -7,8 +7,8 @@ import ./destination { Destination, corral_numbered, wild_numbered }
 import ./playback
 import ./remarks { Remark, cascade_report, name_of }
 import ./rules/corral { Retying }
-import ./rules/game { Game }
 import ./rules/hints { hint_for }
+import ./rules/playthrough { Playthrough }
 import ./rules/ropes { Knot, Post }
 import ./rules/scores { Scores, read_scores }
 
@@ -17,8 +17,9 @@ pub live best = @saved_scores.value
 
 pub var open_at = addressed()
 pub live puzzle = @open_at.puzzle()
-pub var attempt = Game(@puzzle.corral)
-var history = undo.History<Game>.new()
+var played = Playthrough(@puzzle.corral)
+pub live attempt = @played.game
+var history = undo.History<Playthrough>.new()
 pub live can_undo = @history.can_undo()
 pub var remark = Remark.advice
 
@@ -50,13 +51,13 @@ task follow_address {
 }
 
 pub fn start_over() {
-  @attempt = Game(@puzzle.corral)
+  @played = Playthrough(@puzzle.corral)
   @history.clear()
   clear_the_air()
 }
 
 pub fn undo_move() {
-  @history.undo(edit @attempt)
+  @history.undo(edit @played)
   clear_the_air()
 }
 
@@ -81,15 +82,15 @@ pub fn press(post: Post) {
 
 fn add_sack(llama: Size) {
   if @attempt.is_won() { return }
-  before = copy @attempt
-  waves = @attempt.add_sack(llama) else {
+  before = copy @played
+  waves = @played.add_sack(llama) else {
     @remark = :out_of_reach(llama)
     return
   }
 
   @remark = :advice
   announce(cascade_report(@attempt.corral, llama, waves))
-  playback.play(beats_of(@attempt.corral, before.sacks, llama, waves))
+  playback.play(beats_of(@attempt.corral, before.game.sacks, llama, waves))
   @history.record(before)
   if @attempt.is_won() and @open_at is :corral(_) { save_score() }
 }
@@ -121,8 +122,8 @@ pub fn tie_to(post: Post) {
   put_back()
   if @attempt.corral.ropes[knot.rope].is_tied_to(post) { return }
 
-  before = copy @attempt
-  if @attempt.retie(Retying { rope: knot.rope, from: knot.post, to: post }) is some(refusal) {
+  before = copy @played
+  if @played.retie(Retying { rope: knot.rope, from: knot.post, to: post }) is some(refusal) {
     @remark = :refused(refusal)
     return
   }
@@ -143,6 +144,6 @@ pub action ask_for_hint() {
   // the player does meanwhile changes the remark, and calls the hint off.
   await sleep(200ms)
   if @remark is :thinking {
-    @remark = :hint(hint_for(@attempt, copy @history, @puzzle.par))
+    @remark = :hint(hint_for(@played, copy @history, @puzzle.par))
   }
 }

@@ -2,6 +2,8 @@
 import ./corral { Corral, Refusal, Retying }
 import ./sacks { Sacks, Wave, is_cascade, start_of }
 
+pub type Move = add_sack(Size) | retie(Retying)
+
 pub type Game { pub readonly corral: Corral, pub readonly sacks: Sacks, pub readonly moves: Int }
   // Between moves, no llama is over its limit.
   claim @sacks.is_settled(@corral)

@@ -1,19 +1,28 @@
 // Hints, which always lead to a win in par.
 import extra/undo
-import ./game { Game }
-import ./solver { Move, shortest_route }
+import ./game { Move }
+import ./playthrough { Playthrough }
+import ./solver { shortest_route }
 
 pub type Hint = play(Move) | take_back(Int) | start_over
 
 // The next move if par is still within reach, and otherwise how many moves to take back until it
 // is. The history forgets its oldest moves, so after a very long game no number may be enough.
-pub fn hint_for(take game: Game, take history: undo.History<Game>, par: Int) -> Hint {
-  if shortest_route(game, par - game.moves) is some(route) { return :play(route.first) }
+pub fn hint_for(
+  take played: Playthrough,
+  take history: undo.History<Playthrough>,
+  par: Int,
+) -> Hint {
+  if shortest_route(played.game, par - played.game.moves) is some(route) {
+    return :play(route.first)
+  }
 
   var moves_back = 0
-  while history.undo(edit game) {
+  while history.undo(edit played) {
     moves_back += 1
-    if shortest_route(game, par - game.moves) is not none { return :take_back(moves_back) }
+    if shortest_route(played.game, par - played.game.moves) is not none {
+      return :take_back(moves_back)
+    }
   }
 
   :start_over

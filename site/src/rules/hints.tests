@@ -1,13 +1,14 @@
 import random { Rng }
+import ./game { Game }
 import ./layouts { Layouts }
 import ./model { Model }
 import ./trail { trail }
 import ./wild { HerdNumber, wild_herd }
 
-fn play(edit game: Game, move: Move) {
+fn play(edit played: Playthrough, move: Move) {
   match move {
-    :add_sack(llama) => expect game.add_sack(llama) is not none
-    :retie(retying) => expect game.retie(retying) is none
+    :add_sack(llama) => expect played.add_sack(llama) is not none
+    :retie(retying) => expect played.retie(retying) is none
   }
 }
 
@@ -27,32 +28,37 @@ fn can_make_par(game: Game, par: Int) -> Bool {
 
 test "a hint keeps par in reach, or takes back just enough" (number: HerdNumber, seed: u32) {
   puzzle = wild_herd(number)
-  var rng = random.new(seed), game = Game(puzzle.corral), history = undo.History<Game>.new()
+  var rng = random.new(seed), played = Playthrough(puzzle.corral)
+  var history = undo.History<Playthrough>.new()
   for _ in 0..rng.below(8) {
-    history.record(game)
-    play(edit game, any_move(game, edit rng))
-    if game.is_won() { return }
+    history.record(played)
+    play(edit played, any_move(played.game, edit rng))
+    if played.game.is_won() { return }
   }
 
-  match hint_for(game, history, puzzle.par) {
-    :play(move) => play(edit game, move)
+  match hint_for(played, history, puzzle.par) {
+    :play(move) => play(edit played, move)
     :take_back(moves) => for _ in 0..moves {
-      expect not can_make_par(game, puzzle.par)
-      expect history.undo(edit game)
+      expect not can_make_par(played.game, puzzle.par)
+      expect history.undo(edit played)
     }
     :start_over => panic("every move can still be undone")
   }
 
-  expect can_make_par(game, puzzle.par)
+  expect can_make_par(played.game, puzzle.par)
 }
 
 // The page's history has 1,000 steps. Here, par is lost at the second sack.
 test "when par is further back than Undo goes, a hint says to start over" {
   puzzle = trail[4]
-  var game = Game(puzzle.corral), history = undo.History<Game>.new(max_steps: 3)
-  for _ in 0..4 { history.change(edit game, it => play(edit it, :add_sack(0))) }
-  expect hint_for(game, history, puzzle.par) == :take_back(3)
+  var played = Playthrough(puzzle.corral)
+  var history = undo.History<Playthrough>.new(max_steps: 3)
+  for _ in 0..4 {
+    history.change(edit played, it => play(edit it, :add_sack(0)))
+  }
 
-  history.change(edit game, it => play(edit it, :add_sack(0)))
-  expect hint_for(game, history, puzzle.par) == :start_over
+  expect hint_for(played, history, puzzle.par) == :take_back(3)
+
+  history.change(edit played, it => play(edit it, :add_sack(0)))
+  expect hint_for(played, history, puzzle.par) == :start_over
 }

@@ -1,11 +1,9 @@
 // Finds the fewest moves that load a herd, by a breadth-first search that plays by the real rules.
-import ./corral { Corral, Retying }
-import ./game { Game }
+import ./corral { Corral }
+import ./game { Game, Move }
 import ./layouts { Layouts }
 import ./llama { highest_limit }
 import ./sacks { Sacks }
-
-pub type Move = add_sack(Size) | retie(Retying)
 
 // How a shortest way to win begins, and how many moves it has in all.
 pub data Route { first: Move, length: Int }

@@ -1,4 +1,5 @@
 import random
+import ./corral { Retying }
 import ./llama { Llama, Load }
 import ./model { Model }
 import ./samples { any_corral, fork }
