@@ -1,4 +1,4 @@
-import test_tabs { css, open_tab, wait }
+import test_tabs { css, open_tab, role, wait }
 import ./playing { drawn_loads, follow_hints, give, hint, open_muted, retie, shown }
 
 with test_tabs
@@ -41,6 +41,57 @@ test "Start over puts back the sacks and the ropes" {
   give(tab, "Dolly Dolly")
   tab.click("Start over")
   expect tab.screen() == start
+    .replace("[Undo, disabled]", "[Undo]")
+    .replace("0 moves ·", "Started over. Now at 0 moves.\n0 moves ·")
+}
+
+test "Undo takes back Start over, and a screen reader is told of each" {
+  tab = open_muted("/?corral=1")
+  give(tab, "Dolly Dolly")
+  for _ in 0..2 { tab.press("r") }
+  expect shown(tab, ".news") == "Started over. Now at 0 moves."
+  give(tab, "Dolly")
+
+  tab.click("Undo")
+  expect shown(tab, ".news, .moves") == "Undone. Now at 0 moves. | 0 moves · par 3"
+  tab.click("Undo")
+  expect shown(tab, ".news, .moves") == "Undone. Now at 2 moves. | 2 moves · par 3"
+  expect drawn_loads(tab, "Dolly Paco") == [2, 0]
+
+  give(tab, "Dolly")
+  expect shown(tab, ".moves") == "3 moves · par 3" and tab.is_visible(role(:img, "3 of 3 stars"))
+}
+
+test "taking back Start over restores the ropes, and the steps before it" {
+  tab = open_muted("/?corral=5")
+  give(tab, "Dolly")
+  retie(tab, "the cart, from Pisco", "Dolly")
+  tab.click("Start over")
+  tab.click("Undo")
+  expect tab.is_visible("Knot at Dolly, from Pisco")
+
+  tab.click("Undo")
+  expect shown(tab, ".news") == "Undone. Now at 1 move."
+  tab.click("Undo")
+  expect shown(tab, ".moves") == "0 moves · par 3" and tab.is_disabled("Undo")
+}
+
+test "at no moves, Start over does nothing, and Undo announces nothing" {
+  tab = open_muted("/?corral=5")
+  _ = hint(tab)
+  before = tab.screen()
+  tab.press("r")
+  expect tab.screen() == before
+  tab.press("ctrl+z")
+  expect shown(tab, ".news") == ""
+}
+
+test "a hint doesn't count back past a Start over" {
+  tab = open_muted("/?corral=2")
+  give(tab, "Inca Inca")
+  tab.click("Start over")
+  retie(tab, "Pisco, from the cart", "Mango")
+  expect hint(tab) == "Par is out of reach from here. Undo 1 move, and ask me again."
 }
 
 test "the picture catches up with a player who presses very fast" {

@@ -26,7 +26,7 @@ pub var remark = Remark.advice
 // The knot in the player's hand. Its rope stays as it was until the knot is tied somewhere else.
 pub var held: Knot? = none
 
-// What the latest move did, which is only for screen readers.
+// What the latest step did, which is only for screen readers.
 pub var news = ""
 
 // The sacks as they're shown, which lag behind the game while a cascade plays.
@@ -47,18 +47,22 @@ task follow_address {
   router.replace(wanted.address())
   if wanted == @open_at { return }
   @open_at = wanted
-  start_over()
-}
-
-pub fn start_over() {
   @played = Playthrough(@puzzle.corral)
   @history.clear()
   clear_the_air()
 }
 
-pub fn undo_move() {
-  @history.undo(edit @played)
+pub fn start_over() {
+  if @attempt.moves == 0 { return }
+  @history.record(replace(edit @played, Playthrough(@puzzle.corral)))
   clear_the_air()
+  announce_count("Started over.")
+}
+
+pub fn undo_move() {
+  is_undone = @history.undo(edit @played)
+  clear_the_air()
+  if is_undone { announce_count("Undone.") }
 }
 
 fn clear_the_air() {
@@ -70,6 +74,10 @@ fn clear_the_air() {
 
 // A screen reader only speaks when the text changes, so the number tells two like moves apart.
 fn announce(report: Str) { @news = "Move {@attempt.moves}. {report}" }
+
+fn announce_count(report: Str) {
+  @news = "{report} Now at {@attempt.moves.with_noun("move", "moves")}."
+}
 
 fn save_score() {
   (title, finished) = (copy @puzzle.title, copy @attempt)
