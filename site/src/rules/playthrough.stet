@@ -1,4 +1,5 @@
 // A game, with the moves that led to it. This is what's saved, and what Undo goes back through.
+import extra/undo
 import ./corral { Corral, Refusal, Retying }
 import ./game { Game, Move }
 import ./sacks { Wave }
@@ -39,7 +40,12 @@ pub fn Playthrough.new(start: Corral) -> Playthrough {
 pub fn Playthrough.add_sack(edit self, llama: Size) -> List<Wave>? {
   require not @game.is_won()
   claim (result is not none) == (after_move(old @game, :add_sack(llama)) is not none)
-  claim if result is none { self == old self } else { @moves == old @moves + [Move.add_sack(llama)] }
+  claim if result is none {
+    self == old self
+  } else {
+    @moves == old @moves + [Move.add_sack(llama)]
+  }
+
   claim @start == old @start
 
   waves = try @game.add_sack(llama)
@@ -57,4 +63,48 @@ pub fn Playthrough.retie(edit self, retying: Retying) -> Refusal? {
   refusal = @game.retie(retying)
   if refusal is none { @moves.push(:retie(retying)) }
   refusal
+}
+
+pub data Resumed { played: Playthrough, history: undo.History<Playthrough> }
+
+// Plays a saved game's moves again. If one isn't legal, or they win, the game starts afresh.
+pub fn resume(start: Corral, moves: [Move]) -> Resumed {
+  spec is_unfinished = replayed(start, moves) is some(game) and not game.is_won()
+  claim if is_unfinished { result.played.moves == moves } else { result.played.moves.is_empty() }
+  claim result.played.start == start
+
+  var played = Playthrough(start), history = undo.History<Playthrough>.new()
+  afresh = Resumed { played, history }
+  for at, move in moves {
+    invariant played.start == start and played.moves == moves[..at]
+
+    proof a_legal_game_begins_legally(start, moves, at + 1)
+    if moves.size - at <= history.max_steps { history.record(played) }
+    if not played.play(move) { return afresh }
+  }
+
+  if played.game.is_won() { afresh } else { Resumed { played, history } }
+}
+
+proof fn a_legal_game_begins_legally(start: Corral, moves: [Move], count: Size) {
+  require count <= moves.size
+  claim if replayed(start, moves) is not none { replayed(start, moves[..count]) is not none }
+
+  if count < moves.size { a_legal_game_begins_legally(start, moves[..moves.size - 1], count) }
+}
+
+// Returns false if the move isn't legal.
+fn Playthrough.play(edit self, move: Move) -> Bool {
+  claim result == (after_move(old @game, move) is not none)
+  claim @start == old @start and if result { @moves == old @moves + [move] }
+
+  not @game.is_won() and match move {
+    :add_sack(llama) => @add_sack(llama) is not none
+    :retie(retying) => @retie(retying) is none
+  }
+}
+
+pub proof fn an_unfinished_game_comes_back_as_it_was_left(left: Playthrough) {
+  require not left.game.is_won()
+  claim resume(left.start, left.moves).played == left
 }
