@@ -55,7 +55,7 @@ test "the herder explains each kind of refusal" {
 }
 
 fn screen_after_holding(key: Str, button: Int, has_knot: Bool, repeats: Int) -> Text {
-  tab = open_muted("/?corral=5")
+  tab = open_muted("/?corral=5", browser: "repeats{repeats}")
   if has_knot { tab.press_in("Knot at the cart, from Pisco", "enter") }
   hold_key(tab, board_button(tab, button), key, repeats)
   wait(30s)

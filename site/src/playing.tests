@@ -2,8 +2,8 @@
 import test_tabs { BrowserTab, css, open_blank_tab, wait }
 
 // Sound needs a real browser, and without it most tests can run in the quicker simulated one.
-pub fn open_muted(address: Str) -> BrowserTab {
-  tab = open_blank_tab()
+pub fn open_muted(address: Str, browser: Str = "tab") -> BrowserTab {
+  tab = open_blank_tab(browser: browser)
   tab.store(:local, "sound", "false")
   tab.visit(address)
   tab

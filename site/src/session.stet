@@ -1,25 +1,25 @@
 // The game that's being played, and everything that a player can do to it.
 import router
 import storage
-import extra/undo
 import ./beats { beats_of }
 import ./destination { Destination, corral_numbered, wild_numbered }
 import ./playback
 import ./remarks { Remark, cascade_report, name_of }
 import ./rules/corral { Retying }
 import ./rules/hints { hint_for }
-import ./rules/playthrough { Playthrough }
+import ./rules/playthrough { Playthrough, Resumed, resume }
 import ./rules/ropes { Knot, Post }
 import ./rules/scores { Scores, read_scores }
+import ./saved_games
 
 live saved_scores = storage.slot("scores", Scores {}, from_text: read_scores)
 pub live best = @saved_scores.value
 
 pub var open_at = addressed()
 pub live puzzle = @open_at.puzzle()
-var played = Playthrough(@puzzle.corral)
+var played = reopened().played
 pub live attempt = @played.game
-var history = undo.History<Playthrough>.new()
+var history = reopened().history
 pub live can_undo = @history.can_undo()
 pub var remark = Remark.advice
 
@@ -40,6 +40,8 @@ fn addressed() -> Destination {
   corral_numbered(router.query("corral") else "") else :corral(@best.first_unfinished() else 0)
 }
 
+fn reopened() -> Resumed { resume(@puzzle.corral, saved_games.moves_at(@open_at)) }
+
 task follow_address {
   restart on router.url
 
@@ -47,8 +49,8 @@ task follow_address {
   router.replace(wanted.address())
   if wanted == @open_at { return }
   @open_at = wanted
-  @played = Playthrough(@puzzle.corral)
-  @history.clear()
+  resumed = reopened()
+  (@played, @history) = (resumed.played, resumed.history)
   clear_the_air()
 }
 
@@ -56,13 +58,20 @@ pub fn start_over() {
   if @attempt.moves == 0 { return }
   @history.record(replace(edit @played, Playthrough(@puzzle.corral)))
   clear_the_air()
-  announce_count("Started over.")
+  finish_going_back("Started over.")
 }
 
 pub fn undo_move() {
   is_undone = @history.undo(edit @played)
   clear_the_air()
-  if is_undone { announce_count("Undone.") }
+  if is_undone { finish_going_back("Undone.") }
+}
+
+fn finish_going_back(report: Str) {
+  @news = "{report} Now at {@attempt.moves.with_noun("move", "moves")}."
+
+  // Only a move takes the place of another wild herd's game.
+  if not saved_games.is_displaced(@open_at) { saved_games.keep(@open_at, @played) }
 }
 
 fn clear_the_air() {
@@ -72,11 +81,12 @@ fn clear_the_air() {
   @news = ""
 }
 
-// A screen reader only speaks when the text changes, so the number tells two like moves apart.
-fn announce(report: Str) { @news = "Move {@attempt.moves}. {report}" }
+fn finish_move(take before: Playthrough, report: Str) {
+  @history.record(before)
+  saved_games.keep(@open_at, @played)
 
-fn announce_count(report: Str) {
-  @news = "{report} Now at {@attempt.moves.with_noun("move", "moves")}."
+  // A screen reader only speaks when the text changes, so the number tells two like moves apart.
+  @news = "Move {@attempt.moves}. {report}"
 }
 
 fn save_score() {
@@ -97,9 +107,8 @@ fn add_sack(llama: Size) {
   }
 
   @remark = :advice
-  announce(cascade_report(@attempt.corral, llama, waves))
   playback.play(beats_of(@attempt.corral, before.game.sacks, llama, waves))
-  @history.record(before)
+  finish_move(before, cascade_report(@attempt.corral, llama, waves))
   if @attempt.is_won() and @open_at is :corral(_) { save_score() }
 }
 
@@ -136,9 +145,8 @@ pub fn tie_to(post: Post) {
     return
   }
 
-  @history.record(before)
   clear_the_air()
-  announce("The rope is now tied to {name_of(@attempt.corral, post)}.")
+  finish_move(before, "The rope is now tied to {name_of(@attempt.corral, post)}.")
 }
 
 pub action ask_for_hint() {

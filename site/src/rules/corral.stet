@@ -1,4 +1,5 @@
 // The herd, the cart and the ropes between them, and the rule for retying a rope.
+import json { Json }
 import ./llama { Llama, Spot }
 import ./ropes { Post, Rope, has_path_to_cart, is_tethered, stranded }
 
@@ -14,6 +15,7 @@ pub type Corral {
 
 // Untying a rope from one post, and tying that end to another.
 pub data Retying { rope: Size, from: Post, to: Post }
+pub Retying is Json
 
 pub type Refusal =
   | no_such_knot

@@ -1,8 +1,10 @@
 // One attempt at a corral: the moves that a player can make, and when the herd is ready.
+import json { Json }
 import ./corral { Corral, Refusal, Retying }
 import ./sacks { Sacks, Wave, is_cascade, start_of }
 
 pub type Move = add_sack(Size) | retie(Retying)
+pub Move is Json
 
 pub type Game { pub readonly corral: Corral, pub readonly sacks: Sacks, pub readonly moves: Int }
   // Between moves, no llama is over its limit.

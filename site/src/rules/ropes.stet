@@ -1,8 +1,11 @@
 // Ropes, and what it means to have a rope path to the cart.
+import json { Json }
+
 part lemmas/ropes
 
 // Anything that a rope can be tied to. A llama is known by its position in the herd.
 pub type Post = cart | llama(Size)
+pub Post is Json
 
 // A rope has no direction, so it doesn't matter which end is which.
 pub data Rope { one: Post, other: Post }

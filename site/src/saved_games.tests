@@ -1,0 +1,162 @@
+import test_tabs { BrowserTab, css, role }
+import ./playing {
+  board_button, drawn_loads, follow_hints, give, hint, open_muted, retie, shown, stars_on_map,
+}
+
+with test_tabs
+
+fn moves(tab: BrowserTab) -> Text { shown(tab, ".moves strong") }
+
+fn moves_on_opening(tab: BrowserTab, address: Str) -> Text {
+  tab.visit(address)
+  moves(tab)
+}
+
+fn choose(tab: BrowserTab, title: Str) {
+  tab.click("Corrals")
+  tab.click(css(".stop", showing: title))
+}
+
+fn two_moves_into_corral_5() -> BrowserTab {
+  tab = open_muted("/?corral=5")
+  give(tab, "Dolly")
+  retie(tab, "the cart, from Pisco", "Dolly")
+  tab
+}
+
+test "a game outlasts a look at another corral, Back and a reload" {
+  tab = two_moves_into_corral_5()
+  choose(tab, "The last straw")
+  give(tab, "Dolly")
+  tab.back()
+  if each(true, false) { tab.reload() }
+  expect moves(tab) == "2 moves" and drawn_loads(tab, "Dolly Pisco Yapa") == [2, 0, 1]
+  expect tab.is_visible("Knot at Dolly, from Pisco")
+  expect shown(tab, ".ledger") == "3 on llamas + 0 in the cart = 3 handed out"
+
+  tab.click("Undo")
+  expect moves(tab) == "1 move" and tab.is_visible("Knot at the cart, from Pisco")
+  choose(tab, "The last straw")
+  expect moves(tab) == "1 move" and drawn_loads(tab, "Dolly Paco") == [1, 0]
+  expect moves_on_opening(tab, "/?corral=5") == "1 move"
+}
+
+// Players have games saved like this, so a later version has to read it.
+test "what's saved is each move, under the corral's title" {
+  expect two_moves_into_corral_5().stored(:local, "game/A new knot")
+    == `{"moves":[{"add_sack":0},{"retie":{"rope":1,"from":"cart","to":{"llama":0}}}]}`
+}
+
+test "hints go on after a reload, and a game that's won isn't kept" {
+  tab = two_moves_into_corral_5()
+  tab.reload()
+  expect hint(tab) == "I'd give Dolly a sack."
+  give(tab, "Dolly")
+  expect tab.is_visible(role(:img, "3 of 3 stars"))
+  tab.reload()
+  expect moves(tab) == "0 moves" and stars_on_map(tab) == "3 of 48 stars"
+}
+
+test "a game that was left in a cascade opens with it finished, and a hint can count back" {
+  tab = open_muted("/?corral=5")
+  for _ in 0..4 { tab.click("Dolly") }
+  tab.reload()
+  expect shown(tab, ".ledger") == "4 on llamas + 2 in the cart = 6 handed out"
+  expect tab.count(css(".flight, .outcry")) == 0
+  expect hint(tab) == "Par is out of reach from here. Undo 3 moves, and ask me again."
+}
+
+test "a win that's undone is an unfinished game again, and keeps its stars" {
+  tab = open_muted("/?corral=1")
+  give(tab, "Dolly Dolly Dolly")
+  tab.click("Undo")
+  tab.reload()
+  expect moves(tab) == "2 moves" and stars_on_map(tab) == "3 of 48 stars"
+}
+
+test "Start over is final once the player reloads or leaves, unless it was taken back" {
+  tab = open_muted("/?corral=1")
+  give(tab, "Dolly Dolly")
+  tab.click("Start over")
+  is_taken_back = each(false, true)
+  if is_taken_back { tab.click("Undo") }
+  if each(false, true) {
+    tab.reload()
+  } else {
+    choose(tab, "A new knot")
+    tab.back()
+  }
+
+  expect moves(tab) == (if is_taken_back { "2 moves" } else { "0 moves" })
+  expect tab.is_enabled("Undo") == is_taken_back
+}
+
+test "the wild herd that's kept is the last that a move was made in" {
+  tab = open_muted("/?wild=1")
+  tab.click(board_button(tab, 0))
+  expect moves_on_opening(tab, "/?wild=2") == "0 moves"
+  expect moves_on_opening(tab, "/?wild=1") == "1 move"
+
+  tab.visit("/?wild=2")
+  tab.click(board_button(tab, 0))
+  expect moves_on_opening(tab, "/?wild=1") == "0 moves"
+  expect moves_on_opening(tab, "/?wild=2") == "1 move"
+}
+
+test "a wild herd that's won opens at no moves" {
+  tab = open_muted("/?wild=1")
+  follow_hints(tab)
+  expect moves_on_opening(tab, "/?wild=1") == "0 moves"
+}
+
+test "going back in a wild herd is kept, unless a move has been made in another since" {
+  (one, other) = (open_muted("/?wild=4242"), open_muted("/?wild=2"))
+  give(one, "Fuego Fuego Fuego")
+  for key in ["r", "ctrl+z", "ctrl+z"] { one.press(key) }
+  expect moves(open_muted("/?wild=4242")) == "2 moves"
+
+  other.click(board_button(other, 0))
+  one.click(each("Undo", "Start over"))
+  expect moves_on_opening(one, "/?wild=2") == "1 move"
+}
+
+test "a saved game that's illegal or can't be read is dropped, and no other is" {
+  tab = open_muted("/?corral=1")
+  give(tab, "Dolly")
+  tab.visit("/?corral=5")
+  give(tab, "Dolly")
+  expect tab.stored(:local, "game/The last straw") == `{"moves":[{"add_sack":0}]}`
+
+  damaged = each(`{"moves":[{"add_sack":1}]}`, `{"moves":[{"add_sack":-1}]}`, "[oops", "null", "")
+  tab.store(:local, "game/The last straw", damaged)
+  expect moves_on_opening(tab, "/?corral=1") == "0 moves" and tab.is_disabled("Undo")
+  give(tab, "Dolly Dolly")
+  expect moves_on_opening(tab, "/?corral=5") == "1 move"
+  expect moves_on_opening(tab, "/?corral=1") == "2 moves"
+}
+
+test "with several tabs open, the latest change to each corral is kept" {
+  (one, other) = (open_muted("/?corral=5"), open_muted("/?corral=5"))
+  (idle, elsewhere) = (open_muted("/?corral=5"), open_muted("/?corral=1"))
+  give(one, "Dolly Dolly Dolly")
+  give(elsewhere, "Dolly")
+  give(other, "Dolly")
+  expect moves(open_muted("/?corral=5")) == "1 move"
+
+  one.click("Undo")
+  for key in ["r", "ctrl+z"] { idle.press(key) }
+  give(other, "Yapa")
+  expect moves_on_opening(other, "/?corral=1") == "1 move"
+  expect moves_on_opening(idle, "/?corral=5") == "2 moves"
+}
+
+test "if the browser won't save, the game can still be played and won" {
+  tab = open_muted("/?corral=1")
+  if each(false, true) { give(tab, "Dolly") }
+  tab.set_storage_full(true)
+  give(tab, "Dolly")
+  tab.click("Undo")
+  follow_hints(tab)
+  expect tab.is_visible(role(:img, "3 of 3 stars"))
+  expect moves_on_opening(tab, "/?corral=1") == "0 moves"
+}
