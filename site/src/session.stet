@@ -7,7 +7,7 @@ import ./playback
 import ./remarks { Remark, cascade_report, name_of }
 import ./rules/corral { Retying }
 import ./rules/hints { hint_for }
-import ./rules/playthrough { Playthrough, Resumed, resume }
+import ./rules/playthrough { Playthrough, Progress, resume }
 import ./rules/ropes { Knot, Post }
 import ./rules/scores { Scores, read_scores }
 import ./saved_games
@@ -17,10 +17,9 @@ pub live best = @saved_scores.value
 
 pub var open_at = addressed()
 pub live puzzle = @open_at.puzzle()
-var played = reopened().played
-pub live attempt = @played.game
-var history = reopened().history
-pub live can_undo = @history.can_undo()
+var progress = reopened()
+pub live attempt = @progress.played.game
+pub live can_undo = @progress.history.can_undo()
 pub var remark = Remark.advice
 
 // The knot in the player's hand. Its rope stays as it was until the knot is tied somewhere else.
@@ -40,7 +39,7 @@ fn addressed() -> Destination {
   corral_numbered(router.query("corral") else "") else :corral(@best.first_unfinished() else 0)
 }
 
-fn reopened() -> Resumed { resume(@puzzle.corral, saved_games.moves_at(@open_at)) }
+fn reopened() -> Progress { resume(@puzzle.corral, saved_games.moves_at(@open_at)) }
 
 task follow_address {
   restart on router.url
@@ -49,20 +48,19 @@ task follow_address {
   router.replace(wanted.address())
   if wanted == @open_at { return }
   @open_at = wanted
-  resumed = reopened()
-  (@played, @history) = (resumed.played, resumed.history)
+  @progress = reopened()
   clear_the_air()
 }
 
 pub fn start_over() {
   if @attempt.moves == 0 { return }
-  @history.record(replace(edit @played, Playthrough(@puzzle.corral)))
+  @progress.history.record(replace(edit @progress.played, Playthrough(@puzzle.corral)))
   clear_the_air()
   finish_going_back("Started over.")
 }
 
 pub fn undo_move() {
-  is_undone = @history.undo(edit @played)
+  is_undone = @progress.undo()
   clear_the_air()
   if is_undone { finish_going_back("Undone.") }
 }
@@ -71,7 +69,7 @@ fn finish_going_back(report: Str) {
   @news = "{report} Now at {@attempt.moves.with_noun("move", "moves")}."
 
   // Only a move takes the place of another wild herd's game.
-  if not saved_games.is_displaced(@open_at) { saved_games.keep(@open_at, @played) }
+  if not saved_games.is_displaced(@open_at) { saved_games.keep(@open_at, @progress.played) }
 }
 
 fn clear_the_air() {
@@ -82,8 +80,8 @@ fn clear_the_air() {
 }
 
 fn finish_move(take before: Playthrough, report: Str) {
-  @history.record(before)
-  saved_games.keep(@open_at, @played)
+  @progress.history.record(before)
+  saved_games.keep(@open_at, @progress.played)
 
   // A screen reader only speaks when the text changes, so the number tells two like moves apart.
   @news = "Move {@attempt.moves}. {report}"
@@ -100,8 +98,8 @@ pub fn press(post: Post) {
 
 fn add_sack(llama: Size) {
   if @attempt.is_won() { return }
-  before = copy @played
-  waves = @played.add_sack(llama) else {
+  before = copy @progress.played
+  waves = @progress.played.add_sack(llama) else {
     @remark = :out_of_reach(llama)
     return
   }
@@ -139,8 +137,8 @@ pub fn tie_to(post: Post) {
   put_back()
   if @attempt.corral.ropes[knot.rope].is_tied_to(post) { return }
 
-  before = copy @played
-  if @played.retie(Retying { rope: knot.rope, from: knot.post, to: post }) is some(refusal) {
+  before = copy @progress.played
+  if @progress.played.retie(Retying { rope: knot.rope, from: knot.post, to: post }) is some(refusal) {
     @remark = :refused(refusal)
     return
   }
@@ -160,6 +158,6 @@ pub action ask_for_hint() {
   // the player does meanwhile changes the remark, and calls the hint off.
   await sleep(200ms)
   if @remark is :thinking {
-    @remark = :hint(hint_for(@played, copy @history, @puzzle.par))
+    @remark = :hint(hint_for(@progress.played, copy @progress.history, @puzzle.par))
   }
 }

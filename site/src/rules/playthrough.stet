@@ -1,4 +1,4 @@
-// A game, with the moves that led to it. This is what's saved, and what Undo goes back through.
+// A game, with the moves that led to it. The moves are what's saved.
 import extra/undo
 import ./corral { Corral, Refusal, Retying }
 import ./game { Game, Move }
@@ -65,16 +65,20 @@ pub fn Playthrough.retie(edit self, retying: Retying) -> Refusal? {
   refusal
 }
 
-pub data Resumed { played: Playthrough, history: undo.History<Playthrough> }
+// A game, and the steps that Undo goes back through.
+pub data Progress { played: Playthrough, history: undo.History<Playthrough> }
+
+// Returns false if there's no step to take back.
+pub fn Progress.undo(edit self) -> Bool { @history.undo(edit @played) }
 
 // Plays a saved game's moves again. If one isn't legal, or they win, the game starts afresh.
-pub fn resume(start: Corral, moves: [Move]) -> Resumed {
+pub fn resume(start: Corral, moves: [Move]) -> Progress {
   spec is_unfinished = replayed(start, moves) is some(game) and not game.is_won()
   claim if is_unfinished { result.played.moves == moves } else { result.played.moves.is_empty() }
   claim result.played.start == start
 
   var played = Playthrough(start), history = undo.History<Playthrough>.new()
-  afresh = Resumed { played, history }
+  afresh = Progress { played, history }
   for at, move in moves {
     invariant played.start == start and played.moves == moves[..at]
 
@@ -83,14 +87,16 @@ pub fn resume(start: Corral, moves: [Move]) -> Resumed {
     if not played.play(move) { return afresh }
   }
 
-  if played.game.is_won() { afresh } else { Resumed { played, history } }
+  if played.game.is_won() { afresh } else { Progress { played, history } }
 }
 
 proof fn a_legal_game_begins_legally(start: Corral, moves: [Move], count: Size) {
   require count <= moves.size
   claim if replayed(start, moves) is not none { replayed(start, moves[..count]) is not none }
 
-  if count < moves.size { a_legal_game_begins_legally(start, moves[..moves.size - 1], count) }
+  if count < moves.size {
+    a_legal_game_begins_legally(start, moves[..moves.size - 1], count)
+  }
 }
 
 // Returns false if the move isn't legal.

@@ -31,7 +31,7 @@ test "a game comes back as a plain model played it, and so does each step before
     game = copy resumed.played.game
     expect game.moves == count and Model(game.corral).ropes == plain.ropes
     expect game.sacks.loads + [game.sacks.returned] == plain.piles
-    expect resumed.history.undo(edit resumed.played) == (count > 0)
+    expect resumed.undo() == (count > 0)
   }
 }
 
@@ -58,6 +58,6 @@ test "a game that's won, or goes on past a win, is dropped" {
 test "Undo goes back through the last 1,000 moves of a long game" {
   var resumed = resume(trail[4].corral, sacks_for_dolly(1200))
   expect resumed.played.game.moves == 1200
-  while resumed.history.undo(edit resumed.played) {}
+  while resumed.undo() {}
   expect resumed.played.game.moves == 200
 }
