@@ -1,4 +1,5 @@
-import test_tabs { BrowserTab, css, role }
+import random
+import test_tabs { BrowserTab, css, role, wait }
 import ./playing {
   board_button, drawn_loads, follow_hints, give, hint, open_muted, retie, shown, stars_on_map,
 }
@@ -159,4 +160,62 @@ test "if the browser won't save, the game can still be played and won" {
   follow_hints(tab)
   expect tab.is_visible(role(:img, "3 of 3 stars"))
   expect moves_on_opening(tab, "/?corral=1") == "0 moves"
+}
+
+// The count of moves, the ledger, and each llama's load and ropes.
+fn position(tab: BrowserTab) -> Text {
+  wait(30s)
+  posts = List.filled_by(tab.count(css(".post")), at => css(".post:nth-child({3 + at})"))
+  shown(tab, ".tally") + posts.map(post => tab.attribute(post, "aria-description") else "").join("")
+}
+
+// For each corral, this just remembers what the page showed after each move.
+test "in any run of steps, a game comes back only as it was once shown" {
+  set_time_limit(120s)
+  var rng = random.new(each(0..6)), games = Map<Int, List<Text>>()
+  tab = open_muted("/")
+  for _ in 0..6 {
+    number = [7, 11, 15][rng.below(3)]
+    tab.visit("/?corral={number}")
+    var game: List<Text> = games.get(number) else [position(tab)]
+    var steps = List<List<Text>>()
+    for size in 1..game.size { steps.push(game[..size]) }
+    expect position(tab) == game.last()
+
+    for _ in 0..10 {
+      match rng.below(8) {
+        0 => {
+          tab.press("r")
+          if game.size > 1 { steps.push(game) }
+          game.truncate(1)
+        }
+        1 | 2 => {
+          tab.press("ctrl+z")
+          game = steps.pop() else game
+        }
+        else => {
+          try_a_move(tab, edit rng)
+          if position(tab) == game.last() { continue }
+          steps.push(game)
+          game.push(position(tab))
+        }
+      }
+
+      expect position(tab) == game.last() and tab.is_disabled("Undo") == steps.is_empty()
+      expect moves(tab) == (game.size - 1).with_noun("move", "moves")
+    }
+
+    games[number] = game
+  }
+}
+
+fn try_a_move(tab: BrowserTab, edit rng: random.Rng) {
+  if rng.chance(0.5) {
+    return tab.press_in(board_button(tab, rng.below(3)), "enter")
+  }
+
+  knot = tab.count(css(".post")) + rng.below(tab.count(css(".knot")))
+  tab.press_in(board_button(tab, knot), "enter")
+  if tab.count(css(".welcoming")) == 1 { tab.press_in(css(".welcoming"), "enter") }
+  tab.press("escape")
 }
