@@ -72,3 +72,26 @@ test "random play never breaks the page" {
   set_time_limit(120s)
   open_muted(each("/?corral=9", "/?wild=7")).run_random_steps(60)
 }
+
+fn descriptions(tab: BrowserTab) -> List<Text> {
+  ["Dolly", "Pisco", "Yapa", "The cart"].map(
+    name => tab.attribute(name, "aria-description") else ""
+  )
+}
+
+test "just while a knot is held, each description says whether its owner can take it" {
+  tab = open_muted("/?corral=5")
+  plain = descriptions(tab)
+  tab.press_in("Knot at the cart, from Pisco", "enter")
+  expect descriptions(tab) == [
+    "Dolly can take the knot. {plain[0]}",
+    "Pisco can't take the knot. {plain[1]}",
+    "Yapa can't take the knot. {plain[2]}",
+    "The cart can't take the knot. Has 0.",
+  ]
+
+  tab.press("escape")
+  expect descriptions(tab) == plain
+  tab.press_in("Knot at Yapa, from Dolly", "enter")
+  expect descriptions(tab)[3] == "The cart can take the knot. Has 0."
+}

@@ -50,19 +50,26 @@ view PostButton(
   is_loadable: Bool = false,
   children: view(),
 ) {
+  live is_welcoming = session.can_tie_to(post)
+  live offer = if session.held is none {
+    ""
+  } else {
+    "{name} {if @is_welcoming { "can" } else { "can't" }} take the knot. "
+  }
+
   (top, bottom) = if post == :cart { (-70, 92) } else { (-110, 112) }
 
   <g
     class="post"
     class.loadable={is_loadable}
-    class.welcoming={session.can_tie_to(post)}
+    class.welcoming={@is_welcoming}
     class.suggested={session.remark.suggested_post() == post}
     class.troubled={session.remark.worries_about(post)}
     transform={place.translation()}
     role="button"
     tabindex="0"
     aria-label={name}
-    aria-description={description}
+    aria-description={@offer + description}
     on.click={session.press(post)}
     on.keydown.enter={if not event.repeat { session.press(post) }}
     on.keydown.space.prevent={if not event.repeat { session.press(post) }}
