@@ -7,9 +7,15 @@ import ./stage { Point, Stage }
 // A press that moves fewer pixels than this isn't a drag.
 const wobble = 10.0
 
+// The click that ends a mouse's press comes within this many milliseconds of its release.
+const click_lag = 100.0
+
 data Press { pointer_id: Int, start: Point, was_held: Bool }
 
 var press: Press? = none
+
+// When a press on a knot ended, if its click is still to come.
+var released_at: F64? = none
 
 // Where the loose end is on the stage, once the pointer has moved it.
 pub var loose_end: Point? = none
@@ -17,6 +23,14 @@ pub var loose_end: Point? = none
 pub fn toggle(knot: Knot) {
   (@press, @loose_end) = (none, none)
   if session.held == knot { session.put_back() } else { session.pick_up(knot) }
+}
+
+// A screen reader may send a click and nothing else. One that ends a press has been counted
+// already.
+pub fn click(knot: Knot, event: PointerEvent) {
+  if event.touch { return }
+  if @released_at.take() is some(time) and event.time_stamp - time < click_lag { return }
+  toggle(knot)
 }
 
 pub fn take_by_pointer(knot: Knot, event: PointerEvent) {
@@ -41,6 +55,7 @@ pub fn release(event: PointerEvent, stage: Stage) {
   ended = @press else return
   if ended.pointer_id != event.id { return }
   @press = none
+  if not event.touch { @released_at = event.time_stamp }
   if @loose_end is none {
     // It wasn't a drag, and a second press puts a knot back.
     if ended.was_held { session.put_back() }

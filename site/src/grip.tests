@@ -34,7 +34,7 @@ test "a knot can be dragged, in a window of any shape" {
   (width, height) = each((1280, 800), (1800, 600), (390, 800))
   tab.resize(width, height)
   tab.drag(pisco_knot, "Dolly")
-  expect tab.is_visible("Knot at Dolly, from Pisco")
+  expect tab.is_visible("Knot at Dolly, from Pisco") and tab.count(css(".held")) == 0
   expect shown(tab, ".moves") == "1 move · par 3"
 }
 
@@ -43,6 +43,19 @@ test "a knot can be retied from the keyboard" {
   tab.press_in(pisco_knot, "enter")
   tab.press_in("Dolly", "enter")
   expect shown(tab, ".news") == "Move 1. The rope is now tied to Dolly."
+}
+
+test "a click with no pointer or key lifts a knot, and a second puts it back" {
+  tab = open_new_knot()
+  tab.fire_event(pisco_knot, "click")
+  expect tab.attribute(pisco_knot, "aria-pressed") == "true"
+  expect (tab.attribute("Dolly", "aria-description") else "").starts_with("Dolly can take")
+  expect (tab.attribute("Yapa", "aria-description") else "").starts_with("Yapa can't take")
+  tab.fire_event(pisco_knot, "click")
+  expect_untouched(tab)
+
+  for target in [pisco_knot, "Dolly"] { tab.fire_event(target, "click") }
+  expect tab.is_visible("Knot at Dolly, from Pisco")
 }
 
 test "a slow press of Enter ties a knot, and doesn't go on to hand over sacks" {
@@ -130,16 +143,18 @@ test "a knot that has been tapped can still be dragged" {
   expect_a_drag_to_retie(tab)
 }
 
-type Fiddle = tap | enter | escape
+type Fiddle = tap | click | bare_click | enter | escape
 
 test "each press lifts a knot or puts it back, and a drag works whatever came before it" {
   set_time_limit(120s)
   tab = open_new_knot()
   var is_held = false
   for _ in 0..2 {
-    fiddle = each(Fiddle.tap, Fiddle.enter, Fiddle.escape)
+    fiddle = each(Fiddle.tap, Fiddle.click, Fiddle.bare_click, Fiddle.enter, Fiddle.escape)
     match fiddle {
       :tap => tab.tap(pisco_knot)
+      :click => tab.click(pisco_knot)
+      :bare_click => tab.fire_event(pisco_knot, "click")
       :enter => tab.press_in(pisco_knot, "enter")
       :escape => tab.press("escape")
     }

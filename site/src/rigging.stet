@@ -45,6 +45,7 @@ view KnotButton(knot: Knot, rope: Rope, stage: Stage) {
     on.pointermove={}
     // The browser would take a short drag for a tap, and click the llama beside the knot.
     on.touchend.prevent={}
+    on.click={grip.click(knot, event)}
     on.keydown.enter={if not event.repeat { grip.toggle(knot) }}
     on.keydown.space.prevent={if not event.repeat { grip.toggle(knot) }}
   >
