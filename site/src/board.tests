@@ -30,6 +30,33 @@ test "a llama's face and tag say whether it has too few sacks, too many or just 
   expect tab.count(css(".content")) == 3 and tab.count(css(".tag.right")) == 3
 }
 
+// The radius of a tag's corners, its wanted slots that are empty, and its sacks that are crossed
+// out.
+fn tag_shape(tab: BrowserTab, name: Str) -> (Text?, Int, Int) {
+  tag = "[aria-label={name}] .tag"
+  (
+    tab.attribute(css("{tag} .plate"), "rx"),
+    tab.count(css("{tag} .wanted")),
+    tab.count(css("{tag} .cross")),
+  )
+}
+
+test "tags for too few, right and too many differ by more than color" {
+  tab = open_muted("/?corral=16")
+  expect tag_shape(tab, "Paco") == (some("13"), 1, 0)
+  expect tag_shape(tab, "Kuzco") == (some("13"), 0, 0)
+  expect tag_shape(tab, "Inca") == (some("1"), 0, 1)
+}
+
+test "each tag's mark comes after as many slots as its llama wants" {
+  tab = open_muted("/?corral=16")
+  for (name, wants) in [("Dolly", 3), ("Paco", 2), ("Inca", 1), ("Luna", 1), ("Tito", 1)] {
+    mark = tab.bounding_box(css("[aria-label={name}] .mark"))
+    slots = tab.bounding_boxes(css("[aria-label={name}] .tag :is(.sack, .slot)"))
+    expect slots.count(slot => slot.x < mark.x) == wants
+  }
+}
+
 fn is_ledger_balanced(tab: BrowserTab) -> Bool {
   ledger = shown(tab, ".ledger")
   [on_llamas, in_cart, handed_out] =

@@ -25,7 +25,7 @@ pub view Help(on.close) {
     <div class="lessons">
       <Lesson
         title="Load every llama"
-        words="Each wants an exact number of sacks. You can only hand them to the llamas at the gate."
+        words="Each wants sacks just up to the mark on its tag. You can only hand them to the llamas at the gate."
       >
         <Dolly load={2}/>
       </Lesson>

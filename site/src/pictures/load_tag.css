@@ -1,7 +1,14 @@
 .plate { fill: #fffaf0; stroke: var(--ink); stroke-width: 2; transition: fill 0.2s }
-.right .plate { fill: #a9e5b9 }
-.over .plate { fill: #ff9a90 }
+.short .plate { stroke-dasharray: 6 4 }
+.right .plate { fill: #7fd39a }
+.surplus .plate { fill: #5c1a22 }
+.over .plate { fill: var(--alarm) }
 .slot { fill: #43291c1a; stroke: #43291c66; stroke-width: 2 }
+.wanted { fill: none; stroke: var(--ink); stroke-width: 4 }
+.cross { stroke: #fff; stroke-width: 5; stroke-linecap: round }
+.mark { stroke: var(--ink); stroke-width: 4; stroke-linecap: round }
+.surplus .slot { fill: #fff3; stroke: #fff9 }
+.surplus .mark { stroke: #fff }
 
 .request {
   fill: light-dark(var(--ink), #fff6e4);
