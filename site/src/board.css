@@ -1,5 +1,4 @@
 .board {
-  --label-size: 17px;
   position: absolute;
   inset: 0;
   width: 100%;
@@ -8,5 +7,3 @@
   user-select: none;
   -webkit-user-select: none;
 }
-
-.tall { --label-size: 20px }

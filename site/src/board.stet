@@ -8,28 +8,29 @@ import ./pictures/scenery { Scenery }
 import ./posts { CartButton, LlamaButton }
 import ./rigging { Knots, Ropes }
 import ./session
-import ./stage { Stage }
+import ./stage { Point, Stage }
 
-var is_tall = is_window_tall()
+var window = window_size()
 
 task follow_window {
   loop {
     await Window.wait_for(["resize"])
-    @is_tall = is_window_tall()
+    @window = window_size()
   }
 }
 
-fn is_window_tall() -> Bool {
+fn window_size() -> Point {
   (width, height) = Window.size()
-  height > width
+  Point { x: F64(width), y: F64(height) }
 }
 
 pub view Board() {
-  live stage = Stage(session.puzzle.corral, @is_tall)
+  live stage = Stage(session.puzzle.corral, @window)
 
   <svg
     class="board"
-    class.tall={@is_tall}
+    font-size={@stage.label_size()}
+    style.--zoom="{@stage.zoom}"
     viewBox="0 0 {@stage.size.x} {@stage.size.y}"
     role="group"
     aria-label="The corral"

@@ -122,3 +122,20 @@ test "just while a knot is held, each description says whether its owner can tak
   tab.press_in("Knot at Yapa, from Dolly", "enter")
   expect descriptions(tab)[3] == "The cart can take the knot. Has 0."
 }
+
+test "in a window of 375 by 600, labels are 11 pixels and knots 24, with no scrolling" {
+  set_time_limit(120s)
+  tab = open_muted("/?corral={each(1..=16)}")
+  tab.resize(375, 600)
+  expect tab.bounding_box(css(".game")).height <= 600.0
+    and not tab.overflows_horizontally(css("html"))
+  expect tab.bounding_boxes(css(".reach")).all(box => box.width >= 24.0 and box.height >= 24.0)
+
+  // A label is scaled with its tag, whose plate is 26 units high.
+  units = (tab.attribute(css(".board"), "font-size") else "").to_float() else panic("it has a size")
+  expect tab.bounding_boxes(css(".plate")).all(plate => units * plate.height / 26.0 >= 11.0)
+  cart_label = tab.bounding_box(css(".count"))
+  for label in tab.bounding_boxes(css(".request")) {
+    expect label.height >= 11.0 and (label.height - cart_label.height).abs() < 0.1
+  }
+}

@@ -6,6 +6,8 @@ import ./rules/trail { trail }
 with test_tabs
 
 const pisco_knot = "Knot at the cart, from Pisco"
+const laptop = Point { x: 1280.0, y: 800.0 }
+const phone = Point { x: 375.0, y: 667.0 }
 
 fn open_new_knot() -> BrowserTab { open_muted("/?corral=5") }
 
@@ -96,7 +98,7 @@ test "a knot that's dropped on the ground goes back" {
 
 test "Escape in the middle of a drag neither ties the rope nor adds a sack" {
   tab = open_new_knot()
-  dolly = Stage(trail[4].corral, false).llamas[0]
+  dolly = Stage(trail[4].corral, laptop).llamas[0]
   tab.hover(pisco_knot)
   tab.pointer_down()
   tab.point_at(css(".board"), dolly.x, dolly.y)
@@ -115,7 +117,7 @@ test "a finger can tap a knot and then a llama" {
 
 test "a finger's drag ties the rope, unless it's interrupted" {
   tab = open_new_knot()
-  stage = Stage(trail[4].corral, false)
+  stage = Stage(trail[4].corral, laptop)
   knot = Curve.between(stage, :cart, :llama(1)).knot()
   tab.finger_down(css(".board"), knot.x, knot.y)
   tab.finger_move(css(".board"), stage.llamas[0].x, stage.llamas[0].y)
@@ -129,7 +131,7 @@ test "a finger's drag ties the rope, unless it's interrupted" {
 }
 
 fn expect_a_drag_to_retie(tab: BrowserTab) {
-  stage = Stage(trail[4].corral, false)
+  stage = Stage(trail[4].corral, laptop)
   knot = Curve.between(stage, :cart, :llama(1)).knot()
   tab.finger_down(css(".board"), knot.x, knot.y)
   tab.finger_move(css(".board"), stage.llamas[0].x, stage.llamas[0].y)
@@ -168,7 +170,7 @@ test "each press lifts a knot or puts it back, and a drag works whatever came be
 
 test "a knot can be dropped in the very corner of a llama's ring" {
   tab = open_new_knot()
-  dolly = Stage(trail[4].corral, false).llamas[0]
+  dolly = Stage(trail[4].corral, laptop).llamas[0]
   tab.hover(pisco_knot)
   tab.pointer_down()
   tab.point_at(css(".board"), dolly.x - 68.0, dolly.y + 102.0)
@@ -180,7 +182,7 @@ test "a knot can be dropped in the very corner of a llama's ring" {
 test "a finger that slips off a knot onto its llama doesn't hand over a sack" {
   tab = open_muted("/?corral=16")
   tab.resize(375, 667)
-  knot = Curve.between(Stage(trail[15].corral, true), :llama(0), :llama(2)).knot()
+  knot = Curve.between(Stage(trail[15].corral, phone), :llama(0), :llama(2)).knot()
   tab.finger_down(css(".board"), knot.x, knot.y)
   tab.finger_move(css(".board"), knot.x - 34.0, knot.y)
   tab.finger_up()
@@ -211,7 +213,7 @@ test "with a knot held, a finger that slips toward a llama from any distance giv
   set_time_limit(120s)
   tab = open_muted("/?corral=16")
   tab.resize(375, 667)
-  dolly = Stage(trail[15].corral, true).llamas[0]
+  dolly = Stage(trail[15].corral, phone).llamas[0]
   for distance in 70..=160 by 15 {
     tab.press_in("Knot at Kuzco, from Inca", "enter")
     tab.finger_down(css(".board"), dolly.x + F64(distance), dolly.y - 75.0)

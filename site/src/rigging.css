@@ -3,7 +3,7 @@
 .suggested .reach { fill: #fff3b0aa; stroke: #c77700 }
 .knot:focus-visible .reach { stroke: var(--foreground) }
 
-.bead { transition: scale 0.15s }
+.bead { transform: scale(var(--zoom)); transition: scale 0.15s }
 
 /* A knot that follows the pointer lets a press through to whoever is beneath it. */
 .carried { pointer-events: none }

@@ -49,7 +49,7 @@ view KnotButton(knot: Knot, rope: Rope, stage: Stage) {
     on.keydown.enter={if not event.repeat { grip.toggle(knot) }}
     on.keydown.space.prevent={if not event.repeat { grip.toggle(knot) }}
   >
-    <circle class="reach" r="27"/>
+    <circle class="reach" r={stage.knot_reach()}/>
     <g class="bead"><KnotFigure/></g>
   </g>
 }

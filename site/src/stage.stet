@@ -3,6 +3,9 @@
 import ./rules/corral { Corral }
 import ./rules/ropes { Post }
 
+// The pixels of a phone's height that the board doesn't get.
+const masthead_and_panel = 210.0
+
 pub data Point { x: F64 = 0.0, y: F64 = 0.0 }
 pub Point is vector
 
@@ -18,14 +21,18 @@ pub data Stage {
   size: Point,
   pen: Pen,
   gate: Point,
+  // How far the gateway is widened to each side, so that the llamas in reach stay nearest to it.
+  gate_spread: F64 = 0.0,
   herder: Point,
   cart: Point,
   llamas: List<Point>,
+  // How much the tags, labels and knots are enlarged, to make up for a small picture.
+  zoom: F64,
 }
 
-pub fn Stage.new(corral: Corral, is_tall: Bool) -> Stage {
+pub fn Stage.new(corral: Corral, window: Point) -> Stage {
   cells = cells_of(corral)
-  if is_tall { tall_stage(cells) } else { wide_stage(cells) }
+  if window.y > window.x { tall_stage(cells, window.y) } else { wide_stage(cells) }
 }
 
 // Each post's column and row, counted from the first row that's in use. The cart's comes last.
@@ -66,24 +73,54 @@ fn wide_stage(cells: [Point]) -> Stage {
     herder: gate - Point { x: 45.0 },
     cart: points[points.size - 1],
     llamas: points[..points.size - 1],
+    zoom: 1.0,
   }
 }
 
-fn tall_stage(cells: [Point]) -> Stage {
+// A tall stage is laid out for a phone that's 375 pixels wide, at two units to a pixel. If it's too
+// long for the window it has to be drawn smaller, and the zoom makes up for that.
+fn zoom_to_fit(stage_height: F64, window_height: F64) -> F64 {
+  // Below 600 pixels, any more zoom would push each label into the llama beneath.
+  board_height = max(window_height, 600.0) - masthead_and_panel
+  max(stage_height / board_height / 2.0, 1.0)
+}
+
+// The herd spreads sideways by the zoom too, which makes room for the larger labels and knots.
+fn tall_stage(cells: [Point], window_height: F64) -> Stage {
   last = far_corner(cells)
-  first = Point { x: 320.0 - last.y * 95.0, y: 275.0 }
-  pen = Pen { left: 18.0, top: 150.0, right: 622.0, bottom: first.y + last.x * 122.0 + 130.0 }
-  points = cells.map(cell => first + Point { x: cell.y * 190.0, y: cell.x * 122.0 })
-  gate = Point { x: 320.0, y: pen.top }
+  bottom = 275.0 + last.x * 122.0 + 152.0
+  height = bottom + 20.0
+  zoom = zoom_to_fit(height, window_height)
+  (width, row_width) = (750.0 * zoom, 260.0 * zoom)
+  first = Point { x: (width - last.y * row_width) / 2.0, y: 275.0 }
+  pen = Pen { left: 18.0, top: 150.0, right: width - 18.0, bottom }
+  points = cells.map(cell => first + Point { x: cell.y * row_width, y: cell.x * 122.0 })
+  gate = Point { x: width / 2.0, y: pen.top }
   Stage {
     is_tall: true,
-    size: Point { x: 640.0, y: pen.bottom + 24.0 },
+    size: Point { x: width, y: height },
     pen,
     gate,
+    gate_spread: row_width - 190.0,
     herder: gate - Point { y: 50.0 },
     cart: points[points.size - 1],
     llamas: points[..points.size - 1],
+    zoom,
   }
+}
+
+pub fn Stage.distance_to_gate(self, point: Point) -> F64 {
+  max((point.x - @gate.x).abs() - @gate_spread, 0.0).hypot(point.y - @gate.y)
+}
+
+// The size of the labels' type, before the zoom.
+pub fn Stage.label_size(self) -> Int {
+  if @is_tall { 23 } else { 17 }
+}
+
+// The radius of the target round a knot.
+pub fn Stage.knot_reach(self) -> F64 {
+  if @is_tall { 25.0 * @zoom } else { 27.0 }
 }
 
 pub fn Stage.place(self, post: Post) -> Point {

@@ -11,7 +11,8 @@
   stroke: var(--earth);
   stroke-width: 5;
   paint-order: stroke;
-  font-size: var(--label-size);
   font-weight: 700;
   text-anchor: middle;
+  scale: var(--zoom, 1);
+  transform-origin: 0 52px;
 }

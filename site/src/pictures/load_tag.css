@@ -1,3 +1,4 @@
+.tag { scale: var(--zoom, 1); transform-origin: 0 52px }
 .plate { fill: #fffaf0; stroke: var(--ink); stroke-width: 2; transition: fill 0.2s }
 .short .plate { stroke-dasharray: 6 4 }
 .right .plate { fill: #7fd39a }
@@ -16,7 +17,6 @@
   stroke-width: 5;
   stroke-linejoin: round;
   paint-order: stroke;
-  font-size: var(--label-size);
   font-weight: 700;
   text-anchor: middle;
 }

@@ -90,7 +90,7 @@ fn wall_stones(stage: Stage) -> List<Stone> {
     for step in 0..count {
       jitter = Point { x: rng.float() - 0.5, y: rng.float() - 0.5 } * 6.0
       center = from + (to - from) * (F64(step) / F64(count)) + jitter
-      if center.distance_to(stage.gate) < half_gate { continue }
+      if stage.distance_to_gate(center) < half_gate { continue }
       stones.push(Stone { center, tilt: rng.between(-18, 18), shade: rng.below(3) })
     }
   }
