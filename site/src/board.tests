@@ -139,3 +139,13 @@ test "in a window of 375 by 600, labels are 11 pixels and knots 24, with no scro
     expect label.height >= 11.0 and (label.height - cart_label.height).abs() < 0.1
   }
 }
+
+test "at the start of corral 16, no label touches a knot" {
+  tab = open_muted("/?corral=16")
+  (width, height) = each((1280, 800), (375, 600))
+  tab.resize(width, height)
+  knots = tab.bounding_boxes(css(".knot"))
+  for label in tab.bounding_boxes(css(".request, .count")) {
+    expect not knots.any(knot => knot.overlaps(label))
+  }
+}
