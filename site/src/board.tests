@@ -1,5 +1,8 @@
 import test_tabs { BrowserTab, css, wait }
+import ./curve { Curve }
 import ./playing { board_button, give, hold_key, open_muted, retie, shown }
+import ./rules/corral { possible_ropes }
+import ./rules/trail { trail }
 
 with test_tabs
 
@@ -147,5 +150,29 @@ test "at the start of corral 16, no label touches a knot" {
   knots = tab.bounding_boxes(css(".knot"))
   for label in tab.bounding_boxes(css(".request, .count")) {
     expect not knots.any(knot => knot.overlaps(label))
+  }
+}
+
+test "in every corral, no label touches a knot's target, wherever a rope could be tied" {
+  set_time_limit(120s)
+  at = each(0..trail.size)
+  (corral, tab) = (trail[at].corral, open_muted("/?corral={at + 1}"))
+  for (width, height) in [(1280, 800), (375, 600), (390, 900)] {
+    tab.resize(width, height)
+    stage = Stage(corral, Point { x: F64(width), y: F64(height) })
+    board = tab.bounding_box(css(".board"))
+    frame = Point { x: board.width, y: board.height }
+    for label in tab.bounding_boxes(css(".request, .count")) {
+      corner = Point { x: label.x - board.x, y: label.y - board.y }
+      low = stage.point_under(corner, frame)
+      high = stage.point_under(corner + Point { x: label.width, y: label.height }, frame)
+      for rope in possible_ropes(corral.cart, corral.herd) {
+        for (from, to) in [(rope.one, rope.other), (rope.other, rope.one)] {
+          knot = Curve.between(stage, from, to).knot()
+          nearest = Point { x: knot.x.clamp(low.x, high.x), y: knot.y.clamp(low.y, high.y) }
+          expect knot.distance_to(nearest) > stage.knot_reach()
+        }
+      }
+    }
   }
 }
