@@ -45,9 +45,9 @@ pub view Board() {
     </g>
     <g class="ropes"><Ropes stage={@stage}/></g>
     for at, llama in session.attempt.corral.herd key at {
-      <LlamaButton at={at} llama={llama} place={@stage.llamas[at]}/>
+      <LlamaButton at={at} llama={llama} stage={@stage}/>
     }
-    <CartButton place={@stage.cart}/>
+    <CartButton stage={@stage}/>
     if not session.attempt.is_won() { <Knots stage={@stage}/> }
     if session.is_celebrating { <Bunting/> }
     <Outcries stage={@stage}/>

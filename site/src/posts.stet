@@ -7,16 +7,16 @@ import ./remarks { describe }
 import ./rules/llama { Llama }
 import ./rules/ropes { Post }
 import ./session
-import ./stage { Point }
+import ./stage { Point, Stage }
 
-pub view LlamaButton(at: Size, llama: Llama, place: Point) {
+pub view LlamaButton(at: Size, llama: Llama, stage: Stage) {
   live load = session.sacks.loads[at]
   live on_back = @load - playback.tossed_by(at)
   live is_loadable = llama.is_at_gate() and session.held is none and not session.attempt.is_won()
 
   <PostButton
     post={:llama(at)}
-    place={place}
+    place={stage.llamas[at]}
     name={llama.name}
     description={describe(session.attempt.corral, at, @load)}
     is_loadable={@is_loadable}
@@ -24,7 +24,8 @@ pub view LlamaButton(at: Size, llama: Llama, place: Point) {
     <g class.dancing={session.is_celebrating} style.animation-delay="{llama.spot.column * 90}ms">
       <LlamaFigure load={@on_back} wants={llama.wants} mood={mood_of(llama, @load)} look={at}/>
     </g>
-    <LoadTag llama={llama} load={@on_back}/>
+    // On a wide stage, a label has to fit between two knots.
+    <LoadTag llama={llama} load={@on_back} is_narrow={not stage.is_tall}/>
     if @is_loadable {
       <g class="plus" transform="translate(-70 6)">
         <circle r="16"/>
@@ -34,11 +35,12 @@ pub view LlamaButton(at: Size, llama: Llama, place: Point) {
   </PostButton>
 }
 
-pub view CartButton(place: Point) {
+pub view CartButton(stage: Stage) {
   returned = session.sacks.returned
 
-  <PostButton post={:cart} place={place} name="The cart" description="Has {returned}.">
-    <Cart returned={returned}/>
+  <PostButton post={:cart} place={stage.cart} name="The cart" description="Has {returned}.">
+    // On a tall stage, the label goes below the knots that hang beside the wheel.
+    <Cart returned={returned} label_y={if stage.is_tall { 98 } else { 78 }}/>
   </PostButton>
 }
 
@@ -57,7 +59,7 @@ view PostButton(
     "{name} {if @is_welcoming { "can" } else { "can't" }} take the knot. "
   }
 
-  (top, bottom) = if post == :cart { (-70, 92) } else { (-110, 112) }
+  (top, bottom) = if post == :cart { (-70, 92) } else { (-110, 119) }
 
   <g
     class="post"

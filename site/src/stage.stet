@@ -60,7 +60,7 @@ fn wide_stage(cells: [Point]) -> Stage {
     left: 205.0,
     top: 125.0,
     right: first.x + last.x * column_width + 125.0,
-    bottom: first.y + last.y * 185.0 + max(headroom, 135.0),
+    bottom: first.y + last.y * 185.0 + max(headroom, 142.0),
   }
 
   points = cells.map(cell => first + Point { x: cell.x * column_width, y: cell.y * 185.0 })

@@ -31,7 +31,7 @@ test "a knot that's dropped in the middle or a corner of a post's ring goes to t
   corral = each_corral()
   stage = Stage(corral, each_window())
   for post in corral.posts() {
-    for (x, y) in [(0.0, 0.0), (-76.0, -110.0), (76.0, -110.0), (-76.0, 112.0), (76.0, 112.0)] {
+    for (x, y) in [(0.0, 0.0), (-76.0, -110.0), (76.0, -110.0), (-76.0, 119.0), (76.0, 119.0)] {
       expect stage.post_at(stage.place(post) + Point { x, y }) == post
     }
   }

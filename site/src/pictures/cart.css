@@ -9,7 +9,7 @@
 .count {
   fill: light-dark(var(--ink), #fff6e4);
   stroke: var(--earth);
-  stroke-width: 5;
+  stroke-width: 0.45em;
   paint-order: stroke;
   font-weight: 700;
   text-anchor: middle;

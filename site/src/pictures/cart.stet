@@ -4,7 +4,7 @@ import ./sack { Sack }
 // Where the first few sacks lie. The rest are out of sight, and only the label counts them.
 const heap = [(-30, -28), (0, -29), (30, -28), (-15, -47), (15, -47), (0, -65)]
 
-pub view Cart(returned: Int) {
+pub view Cart(returned: Int, label_y: Int = 78) {
   <g class="cart">
     <ellipse class="shadow" cy="48" rx="52" ry="8"/>
     <path class="prop" d="M38 14v32"/>
@@ -17,6 +17,6 @@ pub view Cart(returned: Int) {
     <circle class="wheel" cx="-10" cy="25" r="22"/>
     <path class="spokes" d="M-10 4v42M-31 25h42M-25 10l30 30M5 10l-30 30"/>
     <circle class="rail" cx="-10" cy="25" r="6"/>
-    <text class="count" y="78">"Cart: {returned}"</text>
+    <text class="count" y={label_y}>"Cart: {returned}"</text>
   </g>
 }

@@ -11,14 +11,17 @@
 .surplus .slot { fill: #fff3; stroke: #fff9 }
 .surplus .mark { stroke: #fff }
 
+/* The outline hides any rope that passes behind the letters. */
 .request {
   fill: light-dark(var(--ink), #fff6e4);
   stroke: var(--earth);
-  stroke-width: 5;
+  stroke-width: 0.45em;
   stroke-linejoin: round;
   paint-order: stroke;
   font-weight: 700;
   text-anchor: middle;
 }
 
+/* A second line's mustn't hide the tails of the letters above. */
+.request tspan { stroke-width: 0.15em }
 .right .request { fill: light-dark(#175c37, #c4f5d0) }

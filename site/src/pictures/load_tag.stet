@@ -17,10 +17,12 @@ fn fit_of(llama: Llama, load: Int) -> Fit {
   if load < llama.wants { :short } else if load == llama.wants { :right } else { :surplus }
 }
 
-pub view LoadTag(llama: Llama, load: Int) {
+// A narrow label takes two lines.
+pub view LoadTag(llama: Llama, load: Int, is_narrow: Bool = false) {
   fit = fit_of(llama, load)
   width = llama.limit * slot_width + mark_width + 10
   left = -width / 2
+  request = if fit == :right { "has {load} ✓" } else { "wants {llama.wants}" }
 
   <g class="tag {fit.name}" class.over={load > llama.limit}>
     <rect class="plate" x={left} y="52" width={width} height="26" rx={fit.corner_radius}/>
@@ -37,12 +39,9 @@ pub view LoadTag(llama: Llama, load: Int) {
       </g>
     }
     <path class="mark" d="M{left + 8 + llama.wants * slot_width} 50V80"/>
-    <text class="request" y="98">
-      if load == llama.wants {
-        "{llama.name} has {load} ✓"
-      } else {
-        "{llama.name} wants {llama.wants}"
-      }
+    <text class="request" y={if is_narrow { 96 } else { 98 }}>
+      "{llama.name} "
+      if is_narrow { <tspan x="0" dy="17">{request}</tspan> } else { "{request}" }
     </text>
   </g>
 }
