@@ -10,7 +10,12 @@ pub fn Curve.between(stage: Stage, from: Post, to: Post) -> Curve {
   (start, end) = (stage.place(from), stage.place(to))
   outward = if start.x < stage.size.x / 2.0 { -1.0 } else { 1.0 }
   sag = if stage.is_tall { 4.0 } else { 20.0 }
-  slack = if start.x == end.x { Point { x: 160.0 * stage.zoom * outward } } else { Point { y: sag } }
+  slack = if start.x == end.x {
+    Point { x: 160.0 * stage.zoom * outward }
+  } else {
+    Point { y: sag }
+  }
+
   Curve { start, bend: (start + end) / 2.0 + slack, end }
 }
 
@@ -28,8 +33,8 @@ pub fn Curve.point_at(self, fraction: F64) -> Point {
   @start * (rest * rest) + @bend * (2.0 * rest * fraction) + @end * (fraction * fraction)
 }
 
-// The knot for the rope's start, which is far enough along to be clear of the llama there. On a rope
-// that runs straight down, it stops short of where a slanting rope's knot would be.
+// The knot for the rope's start, which is far enough along to be clear of the llama there. On a
+// rope that runs straight down, it stops short of where a slanting rope's knot would be.
 pub fn Curve.knot(self) -> Point {
   if @start.x == @end.x { return @point_at(0.21) }
   is_level = (@start.y - @end.y).abs() < 1.0

@@ -138,7 +138,8 @@ pub fn tie_to(post: Post) {
   if @attempt.corral.ropes[knot.rope].is_tied_to(post) { return }
 
   before = copy @progress.played
-  if @progress.played.retie(Retying { rope: knot.rope, from: knot.post, to: post }) is some(refusal) {
+  if @progress.played.retie(Retying { rope: knot.rope, from: knot.post, to: post })
+      is some(refusal) {
     @remark = :refused(refusal)
     return
   }

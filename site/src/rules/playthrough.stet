@@ -2,7 +2,7 @@
 import extra/undo
 import ./corral { Corral, Refusal, Retying }
 import ./game { Game, Move }
-import ./sacks { Wave }
+import ./sacks { Wave, is_cascade, start_of }
 
 pub type Playthrough {
   pub readonly start: Corral,
@@ -46,6 +46,11 @@ pub fn Playthrough.add_sack(edit self, llama: Size) -> List<Wave>? {
     @moves == old @moves + [Move.add_sack(llama)]
   }
 
+  claim if result is some(cascade) {
+    start_of(cascade, @game.sacks).has_one_more_than(old @game.sacks, llama)
+      and is_cascade(@game.corral, cascade, @game.sacks)
+  }
+
   claim @start == old @start
 
   waves = try @game.add_sack(llama)
@@ -58,6 +63,7 @@ pub fn Playthrough.retie(edit self, retying: Retying) -> Refusal? {
   require not @game.is_won()
   claim (result is none) == (after_move(old @game, :retie(retying)) is not none)
   claim if result is none { @moves == old @moves + [Move.retie(retying)] } else { self == old self }
+  claim if result is some(reason) { @game.corral.has_reason(retying, reason) }
   claim @start == old @start
 
   refusal = @game.retie(retying)
