@@ -26,6 +26,9 @@ These are **proved**, for every corral and every run of moves.
 - A retying moves the knot that was named to the post that was named, and no other knot or sack. It's accepted exactly when that knot is there, goes to another post, and keeps those paths and the limits on ropes below. The reason for a refusal is a true one, and if it's that llamas would be stranded, it names just those.
 - A sack or a retying counts as one move. A move that's refused changes nothing, and isn't counted.
 - The herd is ready exactly when every llama has the load that it wants.
+- A game that comes back, by reopening it or by Undo, is one that legal moves reach from its corral's start, in exactly its count of moves. No move is legal after a win.
+- Resuming the moves of an unfinished game gives that very game. If one of the moves isn't legal, or they win, it gives the start.
+- Of the saved scores that have been read as whole numbers, those below their corral's par are left out, the rest all stand, and none is made up.
 - Recording a game that's won leaves its corral with the better of that game's moves and its earlier score, and changes no other corral's. A game that isn't won records nothing.
 - Par earns three stars, up to three moves more earns two, and any other win earns one.
 - The first corral that's still to do is the first on the trail with no score.
@@ -38,7 +41,7 @@ The brief left some things open, and this is how they were settled.
 - Sacks that a llama starts with count as handed out, and one that's in the air counts where it came from.
 - Undo and hints are free, and every corral is open from the start. Undo goes back 1,000 steps, and if par is further back than that, a hint says to start over.
 - Start over is one step, which Undo takes back with the game, its count of moves and the steps before it. That lasts until the player reloads or leaves the corral. At no moves, Start over does nothing.
-- A wild herd's address always gives the same puzzle, in later versions too. Scores are saved by a corral's title, so titles don't change either.
+- A wild herd's address always gives the same puzzle, in later versions too. Scores and games are saved by a corral's title, so titles don't change either. Saved games name llamas and ropes by their positions, so those keep their order.
 - A saved score that isn't a whole number, or is below its corral's par, counts as no score, and the next win there replaces it. Every other score stands. A believable score is trusted, even if it was edited by hand.
 - Wins in wild herds aren't saved.
 - Each corral of the trail keeps its unfinished game, and so does one wild herd, the last that a move was made in. Undo and Start over aren't moves, so they never take that place from another herd.
@@ -50,9 +53,9 @@ The brief left some things open, and this is how they were settled.
 
 ## Where the proofs stop
 
-They cover `Game` and `Scores`, from what the page passes in to what it gets back. That the page passes the llama or the knot that was pressed, and records a game under the right title, is only tested.
+They cover `Game`, `Playthrough` and `Scores`, from what the page passes in to what it gets back. That the page passes the llama or the knot that was pressed, and records a game under the right title, is only tested. So are turning saved text into moves and scores, that the page resumes a game in the corral that it was saved for, and which step Undo goes back to.
 
-Nothing proves that a call can't panic. Indexes, overflow, and that a llama neither starts with nor wants more than its limit, are **checked at run time** wherever the compiler couldn't prove them.
+Nothing proves that a call can't panic. Indexes, overflow, that the page makes no move after a win, and that a llama neither starts with nor wants more than its limit, are **checked at run time** wherever the compiler couldn't prove them.
 
 ## What's only tested
 
@@ -63,16 +66,19 @@ Several of these use rules/model.tests, a plain model of the game that calls non
 - **That each wild address gives a puzzle, and always the same one.** The tests pin one herd in full, on the page too, and 500 by a checksum. The slow script pins them all, as native code or as JavaScript.
 - **That the order of the shrugs doesn't matter.** Long games in generated corrals of up to nine llamas are compared with the model, which settles one llama at a time.
 - **That the llamas in reach are those drawn nearest the gate,** on the trail and in 100 wild herds.
-- **All that the page shows and does:** the sacks, ropes, stars and figures that are drawn, the herder's words, the playback of a cascade, dragging and touch, Undo and saving. The tests run the code for sound, but nobody has listened to it.
+- **That one corral never costs another its game or its stars.** Each game has its own key in the browser, and the tests damage one, and play at random in three corrals and at once in four tabs. The scores share a key, and the tests put 16 kinds of value, and generated text, in one score's place.
+- **That the board can be read.** The sizes at 375 by 600 are measured in all 16 corrals. Their starting labels are compared with every place that a knot could be, in three windows, with the fonts of the machine that runs the tests. That labels can be read over ropes was only judged from pictures.
+- **All that the page shows and does:** the sacks, ropes, stars and figures that are drawn, the herder's words, the playback of a cascade, dragging and touch, Undo, saving and what a screen reader is given. The tests run the code for sound, but nobody has listened to it.
 
 ## The files
 
 | In site/src | What it has |
 |-|-|
-| rules/ | The rules and their claims, with no vars or views. Read ropes, corral, sacks and game in that order. lemmas/sacks.stet shows why a cascade ends |
+| rules/ | The rules and their claims, with no vars or views. Read ropes, corral, sacks, game and playthrough in that order. lemmas/sacks.stet shows why a cascade ends |
 | rules/solver, hints, trail, wild | The search for the fewest moves, and the puzzles |
 | rules/model.tests, samples.tests, census.tests | What the tests share: the plain model, sample corrals, and the checks of a wild herd |
 | session, playback, grip | The state: the game, the cascade that's being shown, and the pointer |
+| saved_games | Unfinished games in the browser's storage |
 | stage, curve, beats, remarks | Plain functions for the layout, the animation and the herder's words |
 | app, board, posts, rigging, panel | The main views |
 | pictures/ | Drawings, which know nothing of the state |

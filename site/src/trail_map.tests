@@ -54,7 +54,7 @@ test "what's saved is the number of moves that each win took" {
     == `{"fewest_moves":{"One for each rope":6,"The last straw":3}}`
 }
 
-test "nothing is saved for a game that's unfinished, or for a wild herd" {
+test "no score is saved for a game that's unfinished, or for a wild herd" {
   tab = open_muted("/?corral=1")
   give(tab, "Dolly Dolly")
   tab.visit("/?wild=1")
