@@ -51,6 +51,25 @@ The brief left some things open, and this is how they were settled.
 - A screen reader is told of each move, Undo and Start over, with the count of moves. While a knot is held, each llama's description and the cart's says whether it can take that knot. A click that comes with no pointer or key works on a knot as Enter does. **No real screen reader has been tried.**
 - A llama's tag marks the load that it wants, and too few, right and too many differ by more than color. Labels keep clear of knots. In a window of 375 by 600, labels are at least 11 pixels and each knot's target at least 24, with no scrolling.
 
+## The workshop
+
+The map leads to a workshop, where a player makes a corral and gets a link to send to a friend.
+
+- A draft starts from an empty field, with one spot at the gate or two, or from a copy of the open puzzle as it begins. The field is the honeycomb of corral 16, which has 11 spots, or 10 with one at the gate.
+- The maker places and removes llamas, moves the cart to an empty spot, and adds and removes ropes between neighbors. Removing a llama removes its ropes. Llamas are given names, all different.
+- Each llama has a limit from 1 to 4, a starting load and a wanted load. Lowering the limit lowers either load to fit.
+- The title is any text of 1 to 30 characters, counted as Unicode code points. A copy takes its puzzle's title, and an empty field gives the default.
+- Undo takes back each change, including a fresh start or a copy, for 1,000 steps or until a reload. A title that's typed in one go is one change. One draft is kept in the browser. All its tabs show that draft, and a change in one ends Undo and any trial in the others.
+- The herder says all that's wrong with a draft, and names and rings the llamas concerned: nobody at the gate, no rope path to the cart, a rope that no longer reaches, or too many ropes for a limit. Such a draft can't be tried or shared.
+- A trial follows the usual rules, with no par, no hints and no win, and isn't saved. "Want these loads" sets each wanted load to what the llama has, and changes nothing else. Leaving any other way changes nothing.
+- A sound draft gets one of four verdicts: its par, from 1 to 12; that it's already loaded; that there's no way in 12 moves or fewer; or that it's too tangled. The verdict shown is always for the draft shown, and the page keeps responding while the herder thinks.
+- How much he searches is fixed, so the verdict is the same on every machine. "Too tangled" is never said of six llamas or fewer, or of an unchanged copy of a trail corral or a wild herd.
+- Only a draft with a par gets a link. It holds the whole puzzle, and opens exactly that corral, in later versions too. It doesn't hold the par, which is worked out again on opening.
+- A link that's cut short or can't be read, or whose corral wouldn't get a link, says that it's damaged and offers the trail. Opening a link leaves the draft alone.
+- A made corral plays as a wild herd does, and is marked as made by a player. Its wins aren't saved, and lead to the workshop. One made corral keeps its unfinished game, the last that a move was made in, besides the wild herd's.
+- Nothing that's made, tried or opened changes the games or stars of the trail, or the wild herd's game.
+- The workshop works by mouse, touch and keyboard, and tells a screen reader of each change and verdict. At 375 by 600 it needs no sideways scrolling, and its targets are at least 24 pixels.
+
 ## Where the proofs stop
 
 They cover `Game`, `Playthrough` and `Scores`, from what the page passes in to what it gets back. That the page passes the llama or the knot that was pressed, and records a game under the right title, is only tested. So are turning saved text into moves and scores, that the page resumes a game in the corral that it was saved for, and which step Undo goes back to.
