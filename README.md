@@ -63,7 +63,7 @@ The map leads to a workshop, where a player makes a corral and gets a link to se
 - The herder says all that's wrong with a draft, and names and rings the llamas concerned: nobody at the gate, no rope path to the cart, a rope that no longer reaches, or too many ropes for a limit. Such a draft can't be tried or shared.
 - A trial follows the usual rules, with no par, no hints and no win, and isn't saved. "Want these loads" sets each wanted load to what the llama has, and changes nothing else. Leaving any other way changes nothing.
 - A sound draft gets one of four verdicts: its par, from 1 to 12; that it's already loaded; that there's no way in 12 moves or fewer; or that it's too tangled. The verdict shown is always for the draft shown, and the page keeps responding while the herder thinks.
-- How much he searches is fixed, so the verdict is the same on every machine. "Too tangled" is never said of six llamas or fewer, or of an unchanged copy of a trail corral or a wild herd.
+- How much he searches is fixed, so the verdict is the same on every machine. **With seven llamas or more, he gives up once he has tried more than 500,000 moves.** With six or fewer he never does, and that covers every wild herd. No corral of the trail takes a fifth of the limit.
 - Only a draft with a par gets a link. It holds the whole puzzle, and opens exactly that corral, in later versions too. It doesn't hold the par, which is worked out again on opening.
 - A link that's cut short or can't be read, or whose corral wouldn't get a link, says that it's damaged and offers the trail. Opening a link leaves the draft alone.
 - A made corral plays as a wild herd does, and is marked as made by a player. Its wins aren't saved, and lead to the workshop. One made corral keeps its unfinished game, the last that a move was made in, besides the wild herd's.

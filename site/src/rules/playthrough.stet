@@ -96,6 +96,21 @@ pub fn resume(start: Corral, moves: [Move]) -> Progress {
   if played.game.is_won() { afresh } else { Progress { played, history } }
 }
 
+// Whether these are legal moves that load the herd.
+pub fn is_a_win(start: Corral, moves: [Move]) -> Bool {
+  claim result == (replayed(start, moves) is some(game) and game.is_won())
+
+  var played = Playthrough(start)
+  for at, move in moves {
+    invariant played.start == start and played.moves == moves[..at]
+
+    proof a_legal_game_begins_legally(start, moves, at + 1)
+    if not played.play(move) { return false }
+  }
+
+  played.game.is_won()
+}
+
 proof fn a_legal_game_begins_legally(start: Corral, moves: [Move], count: Size) {
   require count <= moves.size
   claim if replayed(start, moves) is not none { replayed(start, moves[..count]) is not none }

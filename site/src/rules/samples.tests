@@ -30,6 +30,11 @@ pub fn fork(has: [Load] = [0, 0, 0, 0], wants: [Load] = [0, 0, 0, 1]) -> Corral 
   Corral(Spot { column: 2, row: 1 }, herd, tied) else panic("the fork is properly tied")
 }
 
+pub fn wanting(corral: Corral, loads: [Int]) -> Corral {
+  herd = List.filled_by(loads.size, at => Llama { ..corral.herd[at], wants: loads[at] })
+  Corral(corral.cart, herd, corral.ropes) else panic("the ropes haven't changed")
+}
+
 // A corral of any shape, with any limits and loads. One or two llamas are at the gate, and they may
 // come anywhere in the herd.
 pub fn any_corral(edit rng: Rng, most_llamas: Size) -> Corral {

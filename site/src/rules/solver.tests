@@ -1,8 +1,8 @@
 import random
 import ./corral { Retying }
-import ./llama { Llama, Load }
+import ./llama { Load }
 import ./model { Model }
-import ./samples { any_corral, fork }
+import ./samples { any_corral, fork, wanting }
 
 test "a route can be sacks alone" {
   game = Game(fork(wants: [1, 1, 1, 0]))
@@ -48,11 +48,6 @@ test "the solver agrees with trying every move, for every load that the fork cou
   game = Game(fork(has: [1, 2, 0, 1], wants: wants))
   if game.is_won() { return }
   expect shortest_route(game, 5)?.length == fewest_moves_slowly(game, 5)
-}
-
-fn wanting(corral: Corral, loads: [Int]) -> Corral {
-  herd = List.filled_by(loads.size, at => Llama { ..corral.herd[at], wants: loads[at] })
-  Corral(corral.cart, herd, corral.ropes) else panic("the ropes haven't changed")
 }
 
 // Takes the solver's first move until none is left to take.
