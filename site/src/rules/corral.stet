@@ -165,7 +165,7 @@ pub fn possible_ropes(cart: Spot, herd: [Llama]) -> List<Rope> {
   pairs.filter(rope => is_long_enough(cart, herd, rope))
 }
 
-fn is_long_enough(cart: Spot, herd: [Llama], rope: Rope) -> Bool {
+pub fn is_long_enough(cart: Spot, herd: [Llama], rope: Rope) -> Bool {
   proved require rope.is_among(herd.size)
   claim never panics
 
