@@ -4,6 +4,7 @@ import widgets/tooltips
 import ./board { Board }
 import ./help { Help }
 import ./keys { Shortcut }
+import ./link_notices { DamagedLink, OpeningLink }
 import ./masthead { Masthead }
 import ./panel { Panel }
 import ./session
@@ -16,12 +17,19 @@ var listener = shortcuts.Listener()
 
 fn run_shortcut(shortcut: Shortcut) {
   match shortcut {
+    :map => @overlay = :map
+    :help => @overlay = :help
+    else => if session.screen == :game { run_in_game(shortcut) }
+  }
+}
+
+fn run_in_game(shortcut: Shortcut) {
+  match shortcut {
     :undo => session.undo_move()
     :start_over => session.start_over()
     :hint => session.ask_for_hint()
     :put_back => session.put_back()
-    :map => @overlay = :map
-    :help => @overlay = :help
+    :map | :help => {}
   }
 }
 
@@ -30,10 +38,16 @@ view Page() {
     class="game"
     on.keydown={if @listener.press(event, keys.commands) is some(id) { run_shortcut(id) }}
   >
-    <title>"{session.puzzle.title} · One Sack Too Many"</title>
+    <title>"{masthead.heading.title} · One Sack Too Many"</title>
     <Masthead on.map={@overlay = :map} on.help={@overlay = :help}/>
-    <main><Board/></main>
-    <Panel/>
+    <main>
+      match session.screen {
+        :game => <Board/>
+        :opening => <OpeningLink/>
+        :damaged_link => <DamagedLink/>
+      }
+    </main>
+    if session.screen == :game { <Panel/> }
     match @overlay {
       :nothing => {}
       :map => <TrailMap on.close={@overlay = :nothing}/>

@@ -1,9 +1,10 @@
 // Which puzzle is open, and its address.
+import ./rules/link { Made, code_of }
 import ./rules/puzzle { Puzzle }
 import ./rules/trail { trail }
 import ./rules/wild { HerdNumber, herd_count, wild_herd }
 
-pub type Destination = corral(Size) | wild(HerdNumber)
+pub type Destination = corral(Size) | wild(HerdNumber) | made(Made)
 
 // People count the corrals from 1.
 pub fn corral_numbered(text: Str) -> Destination? {
@@ -17,6 +18,7 @@ pub fn Destination.address(self) -> Href {
   match self {
     :corral(at) => "?corral={at + 1}"
     :wild(number) => "?wild={number}"
+    :made(made) => "?made={code_of(made.draft)}"
   }
 }
 
@@ -24,6 +26,7 @@ pub fn Destination.puzzle(self) -> Puzzle {
   match self {
     :corral(at) => trail[at]
     :wild(number) => wild_herd(number)
+    :made(made) => made.puzzle()
   }
 }
 
@@ -31,13 +34,15 @@ pub fn Destination.caption(self) -> Text {
   match self {
     :corral(at) => "Corral {at + 1} of {trail.size}"
     :wild(number) => "Wild herd {number}"
+    :made(_) => "Made by a player"
   }
 }
 
-pub fn Destination.next(self) -> Destination {
+pub fn Destination.next(self) -> Destination? {
   match self {
     :corral(at) if at + 1 < trail.size => :corral(at + 1)
     :corral(_) => :wild(1)
     :wild(number) => :wild(number % herd_count + 1)
+    :made(_) => none
   }
 }

@@ -17,6 +17,7 @@ h1 { margin: 0; color: var(--primary-text); font-size: 1.35rem; font-weight: 700
 hgroup { display: block; text-align: center }
 hgroup p { margin: 0; font-size: 0.7rem; letter-spacing: 0.08em; text-transform: uppercase }
 h2 { margin: 0; font: 700 1.3rem / 1.15 var(--font-heading) }
+.made h2 { overflow-wrap: anywhere; white-space: pre-wrap }
 .tools { display: flex; justify-content: end; gap: 0.25rem }
 
 @media (max-width: 640px) {
@@ -26,4 +27,10 @@ h2 { margin: 0; font: 700 1.3rem / 1.15 var(--font-heading) }
   hgroup { grid-row: 2; text-align: start }
   hgroup p { display: none }
   .tools { grid-area: 1 / 2 / 3; gap: 0 }
+
+  /* The caption takes the place of the game's name, and a long title takes two short lines. */
+  .made h1 { position: absolute; clip-path: inset(50%) }
+  .made hgroup { grid-area: 1 / 1 / 3 }
+  .made hgroup p { display: block; color: var(--primary-text); line-height: 1.1 }
+  .made h2 { font-size: 0.9rem; line-height: 1 }
 }

@@ -3,12 +3,23 @@ import icons { Icon }
 import ./session
 import ./sound
 
+pub data Heading { caption: Text, title: Text }
+
+pub live heading = match session.screen {
+  :game => Heading { caption: session.open_at.caption(), title: session.puzzle.title }
+  :opening => Heading { caption: "A link", title: "One moment" }
+  :damaged_link => Heading { caption: "A link", title: "Damaged link" }
+}
+
+// A made corral can have any title, even one from the trail, so its caption always shows.
+live is_made = session.screen == :game and session.open_at is :made(_)
+
 pub view Masthead(on.map, on.help) {
   live sound_label = if sound.is_on { "Mute" } else { "Unmute" }
 
-  <header>
+  <header class.made={@is_made}>
     <h1>"One Sack Too Many"</h1>
-    <hgroup><p>{session.open_at.caption()}</p><h2>{session.puzzle.title}</h2></hgroup>
+    <hgroup><p>{@heading.caption}</p><h2>{@heading.title}</h2></hgroup>
     <div class="tools">
       <button
         class="ghost icon"

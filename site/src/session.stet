@@ -1,12 +1,15 @@
 // The game that's being played, and everything that a player can do to it.
 import router
 import storage
+import ./aside
 import ./beats { beats_of }
 import ./destination { Destination, corral_numbered, wild_numbered }
 import ./playback
 import ./remarks { Remark, cascade_report, name_of }
 import ./rules/corral { Retying }
+import ./rules/faults { corral_of }
 import ./rules/hints { hint_for }
+import ./rules/link { Made, read_code }
 import ./rules/playthrough { Playthrough, Progress, resume }
 import ./rules/ropes { Knot, Post }
 import ./rules/scores { Scores, read_scores }
@@ -15,6 +18,10 @@ import ./saved_games
 live saved_scores = storage.slot("scores", Scores {}, from_text: read_scores)
 pub live best = @saved_scores.value
 
+// A link's corral is judged before it opens. The game is only shown, and played, at `game`.
+pub type Screen = game | opening | damaged_link
+
+pub var screen: Screen = if router.query("made") is none { :game } else { :opening }
 pub var open_at = addressed()
 pub live puzzle = @open_at.puzzle()
 var progress = reopened()
@@ -36,7 +43,19 @@ pub live is_celebrating = @attempt.is_won() and playback.showing is none
 // An address that names no corral leads to the first one that's still to do.
 fn addressed() -> Destination {
   if wild_numbered(router.query("wild") else "") is some(wild) { return wild }
-  corral_numbered(router.query("corral") else "") else :corral(@best.first_unfinished() else 0)
+  corral_numbered(router.query("corral") else "") else next_on_trail()
+}
+
+pub fn next_on_trail() -> Destination { :corral(@best.first_unfinished() else 0) }
+
+// Returns none if the code can't be read, or its corral wouldn't get a link.
+fn linked(code: Str) -> Destination? {
+  draft = try read_code(code)
+  if @open_at is :made(open) and open.draft == draft { return @open_at }
+
+  corral = try corral_of(draft)
+  show(:opening)
+  :made(try Made(draft, await aside.verdict(corral)))
 }
 
 fn reopened() -> Progress { resume(@puzzle.corral, saved_games.moves_at(@open_at)) }
@@ -44,11 +63,17 @@ fn reopened() -> Progress { resume(@puzzle.corral, saved_games.moves_at(@open_at
 task follow_address {
   restart on router.url
 
-  wanted = addressed()
+  found = if router.query("made") is some(code) { await linked(code) } else { addressed() }
+  wanted = found else return show(:damaged_link)
   router.replace(wanted.address())
-  if wanted == @open_at { return }
+  if wanted == @open_at and @screen == :game { return }
   @open_at = wanted
   @progress = reopened()
+  show(:game)
+}
+
+fn show(next: Screen) {
+  @screen = next
   clear_the_air()
 }
 
@@ -68,7 +93,7 @@ pub fn undo_move() {
 fn finish_going_back(report: Str) {
   @news = "{report} Now at {@attempt.moves.with_noun("move", "moves")}."
 
-  // Only a move takes the place of another wild herd's game.
+  // Only a move takes the place of another wild herd's game, or another made corral's.
   if not saved_games.is_displaced(@open_at) { saved_games.keep(@open_at, @progress.played) }
 }
 
@@ -158,7 +183,14 @@ pub action ask_for_hint() {
   // The search holds up the page for a moment, so the herder first gets to say so. Anything that
   // the player does meanwhile changes the remark, and calls the hint off.
   await sleep(200ms)
-  if @remark is :thinking {
-    @remark = :hint(hint_for(@progress.played, copy @progress.history, @puzzle.par))
+  if @remark is not :thinking { return }
+
+  // In a made corral it may take seconds, which is too long to hold up the page.
+  hint = if @open_at is :made(_) {
+    await aside.hint(copy @progress, @puzzle.par)
+  } else {
+    hint_for(@progress.played, copy @progress.history, @puzzle.par)
   }
+
+  if @remark is :thinking { @remark = :hint(hint) }
 }

@@ -41,7 +41,7 @@ view Stop(at: Size, puzzle: Puzzle, on.choose) {
   <a
     class="stop"
     href={stop.address()}
-    aria-current={if stop == session.open_at { "page" }}
+    aria-current={if stop == session.open_at and session.screen == :game { "page" }}
     on.click={on.choose()}
   >
     <span class="name">"{at + 1}. {puzzle.title}"</span>

@@ -22,9 +22,11 @@ pub view Victory() {
         }
       </span>
     </div>
-    <a class="button primary" href={session.open_at.next().address()} autofocus>
-      if session.open_at.next() is :wild(_) { "A wild herd" } else { "Next corral" }
-      <Icon name={icons.arrow_right}/>
-    </a>
+    if session.open_at.next() is some(next) {
+      <a class="button primary" href={next.address()} autofocus>
+        if next is :wild(_) { "A wild herd" } else { "Next corral" }
+        <Icon name={icons.arrow_right}/>
+      </a>
+    }
   </div>
 }

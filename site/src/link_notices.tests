@@ -1,0 +1,91 @@
+import test_tabs { BrowserTab, css, role, wait }
+import ./playing { board_button, follow_hints, give, hint, open_muted, retie, shown, stars_on_map }
+import ./rules/draft { Draft, Title }
+import ./rules/link { code_of }
+import ./rules/trail { trail }
+
+with test_tabs
+
+fn link_to(draft: Draft) -> Text { "/?made={code_of(draft)}" }
+
+fn copy_titled(number: Int, title: Title) -> Draft {
+  var draft = Draft.copy_of(trail[number - 1])
+  draft.retitle(title)
+  draft
+}
+
+fn opened(address: Str) -> BrowserTab {
+  tab = open_muted(address)
+  wait(1s)
+  tab
+}
+
+fn moves_on_opening(tab: BrowserTab, address: Str) -> Text {
+  tab.visit(address)
+  wait(1s)
+  shown(tab, ".moves strong")
+}
+
+test "a link opens its corral, which is marked as made by a player and plays by the rules" {
+  tab = opened(link_to(copy_titled(5, "Mine")))
+  expect shown(tab, "hgroup") == "Made by a player Mine" and tab.title().starts_with("Mine")
+  expect shown(tab, ".moves") == "0 moves · par 3"
+  give(tab, "Dolly Dolly Dolly Dolly")
+  expect hint(tab) == "Par is out of reach from here. Undo 3 moves, and ask me again."
+  for _ in 0..3 { tab.click("Undo") }
+  follow_hints(tab)
+  expect tab.is_visible(role(:img, "3 of 3 stars")) and tab.stored(:local, "scores") is none
+}
+
+test "no puzzle is shown or played until the link's corral has been judged" {
+  tab = open_muted("/?corral=1")
+  give(tab, "Dolly")
+  tab.visit(link_to(copy_titled(5, "Mine")))
+  expect tab.is_visible("Let me look this corral over…") and tab.count(css(".board")) == 0
+  tab.press("r")
+  expect moves_on_opening(tab, "/?corral=1") == "1 move"
+}
+
+test "the made corral that's kept is the last that a move was made in, besides the wild herd" {
+  (one, other) = (link_to(copy_titled(5, "One")), link_to(copy_titled(5, "Other")))
+  tab = open_muted("/?wild=1")
+  tab.click(board_button(tab, 0))
+  expect moves_on_opening(tab, one) == "0 moves"
+  retie(tab, "the cart, from Pisco", "Dolly")
+  expect moves_on_opening(tab, other) == "0 moves"
+  expect moves_on_opening(tab, one) == "1 move" and tab.is_visible("Knot at Dolly, from Pisco")
+
+  // Going back in the first isn't a move, so it doesn't take the place back.
+  give(opened(other), "Dolly Dolly")
+  tab.click(each("Undo", "Start over"))
+  expect moves_on_opening(tab, one) == "0 moves" and moves_on_opening(tab, other) == "2 moves"
+  expect moves_on_opening(tab, "/?wild=1") == "1 move"
+  expect moves_on_opening(tab, "/?corral=5") == "0 moves" and stars_on_map(tab) == "0 of 48 stars"
+}
+
+test "a link that can't be read, or whose corral wouldn't get one, says so and offers the trail" {
+  var draft = Draft.copy_of(trail[0])
+  address = match each(0..7) {
+    0 => "/?made="
+    1 => "/?made=%F0%9F%A6&corral=3"
+    2 => link_to(Draft.empty(:one_spot))
+    3 => {
+      _ = draft.toggle_rope(:llama(1), :cart)
+      link_to(draft)
+    }
+    4 => {
+      draft.set_loads(0, 2, 0, 1)
+      link_to(draft)
+    }
+    5 => {
+      for at in 0..2 { draft.set_loads(at, 2, 0, 0) }
+      link_to(draft)
+    }
+    else => link_to(draft) + "A"
+  }
+
+  tab = opened(address)
+  expect tab.has_text(role(:alert), "This link is damaged") and tab.count(css(".board")) == 0
+  tab.click("Go to the trail")
+  expect shown(tab, "hgroup") == "Corral 1 of 16 The last straw"
+}
