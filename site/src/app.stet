@@ -2,6 +2,7 @@
 import widgets/shortcuts
 import widgets/tooltips
 import ./board { Board }
+import ./drafting
 import ./help { Help }
 import ./keys { Shortcut }
 import ./link_notices { DamagedLink, OpeningLink }
@@ -9,6 +10,7 @@ import ./masthead { Masthead }
 import ./panel { Panel }
 import ./session
 import ./trail_map { TrailMap }
+import ./workshop { Workshop }
 
 type Overlay = nothing | map | help
 
@@ -19,6 +21,8 @@ fn run_shortcut(shortcut: Shortcut) {
   match shortcut {
     :map => @overlay = :map
     :help => @overlay = :help
+    :undo if session.screen == :workshop => drafting.undo_change()
+    :put_back if session.screen == :workshop => drafting.let_go()
     else => if session.screen == :game { run_in_game(shortcut) }
   }
 }
@@ -45,9 +49,10 @@ view Page() {
         :game => <Board/>
         :opening => <OpeningLink/>
         :damaged_link => <DamagedLink/>
+        :workshop => <Workshop/>
       }
     </main>
-    if session.screen == :game { <Panel/> }
+    if session.screen is :game | :workshop { <Panel/> }
     match @overlay {
       :nothing => {}
       :map => <TrailMap on.close={@overlay = :nothing}/>

@@ -10,7 +10,7 @@ import ./rigging { Knots, Ropes }
 import ./session
 import ./stage { Point, Stage }
 
-var window = window_size()
+pub var window = window_size()
 
 task follow_window {
   loop {

@@ -9,6 +9,7 @@ pub live heading = match session.screen {
   :game => Heading { caption: session.open_at.caption(), title: session.puzzle.title }
   :opening => Heading { caption: "A link", title: "One moment" }
   :damaged_link => Heading { caption: "A link", title: "Damaged link" }
+  :workshop => Heading { caption: "Make a corral", title: "The workshop" }
 }
 
 // A made corral can have any title, even one from the trail, so its caption always shows.

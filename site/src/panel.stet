@@ -1,24 +1,43 @@
 // The strip under the corral, with the herder's words and the score.
+import ./bench { Bench }
 import ./controls { Controls }
+import ./drafting
+import ./opinion { Opinion }
 import ./pictures/herder { HerderFace }
 import ./session
 import ./victory { Victory }
 
+// The workshop shares the two live regions, since a screen reader misses the first words in a new
+// one.
 pub view Panel() {
+  is_drafting = session.screen == :workshop
+
   <footer class="panel">
     <div class="message" role="status">
-      if session.is_celebrating { <Victory/> } else { <Speech/> }
+      if is_drafting {
+        <Speech><Opinion/></Speech>
+      } else if session.is_celebrating {
+        <Victory/>
+      } else {
+        <Speech>{session.remark.words(session.puzzle, session.attempt.corral)}</Speech>
+      }
     </div>
-    <p class="news sr-only" aria-live="polite">{session.news}</p>
-    <Tally/>
-    <Controls/>
+    <p class="news sr-only" aria-live="polite">
+      {if is_drafting { drafting.news } else { session.news }}
+    </p>
+    if is_drafting {
+      <Bench/>
+    } else {
+      <Tally/>
+      <Controls/>
+    }
   </footer>
 }
 
-view Speech() {
+view Speech(children: view()) {
   <div class="speech">
     <svg viewBox="-34 -94 68 72" aria-hidden="true"><HerderFace/></svg>
-    <p class="remark">{session.remark.words(session.puzzle, session.attempt.corral)}</p>
+    <p class="remark">children()</p>
   </div>
 }
 

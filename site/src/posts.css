@@ -4,6 +4,7 @@
 .welcoming .halo { fill: #c9f5d366; stroke: var(--ready); stroke-dasharray: 10 8 }
 .suggested .halo { fill: #fff3b088; stroke: #c77700 }
 .troubled .halo { fill: #ff9a9066; stroke: var(--alarm) }
+[aria-pressed=true] .halo { stroke-width: 10 }
 .post:focus-visible .halo { stroke: var(--foreground) }
 
 .plus circle { fill: var(--gold); stroke: var(--ink); stroke-width: 2.5 }

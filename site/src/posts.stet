@@ -59,22 +59,34 @@ view PostButton(
     "{name} {if @is_welcoming { "can" } else { "can't" }} take the knot. "
   }
 
-  (top, bottom) = if post == :cart { (-70, 92) } else { (-110, 119) }
-
-  <g
-    class="post"
+  <Ringed
+    is_cart={post == :cart}
+    place={place}
     class.loadable={is_loadable}
     class.welcoming={@is_welcoming}
     class.suggested={session.remark.suggested_post() == post}
     class.troubled={session.remark.worries_about(post)}
+    aria-label={name}
+    aria-description={@offer + description}
+    on.press={session.press(post)}
+  >
+    children()
+  </Ringed>
+}
+
+// A button with a ring round it, which its classes color.
+pub view Ringed(is_cart: Bool, place: Point, on.press, children: view(), ...g) {
+  (top, bottom) = if is_cart { (-70, 92) } else { (-110, 119) }
+
+  <g
+    class="post"
     transform={place.translation()}
     role="button"
     tabindex="0"
-    aria-label={name}
-    aria-description={@offer + description}
-    on.click={session.press(post)}
-    on.keydown.enter={if not event.repeat { session.press(post) }}
-    on.keydown.space.prevent={if not event.repeat { session.press(post) }}
+    on.click={on.press()}
+    on.keydown.enter={if not event.repeat { on.press() }}
+    on.keydown.space.prevent={if not event.repeat { on.press() }}
+    ...
   >
     <rect class="halo" x="-76" y={top} width="152" height={bottom - top} rx="24"/>
     children()

@@ -107,7 +107,7 @@ pub fn name_of(corral: Corral, post: Post) -> Text {
   }
 }
 
-fn listed(names: [Text]) -> Text {
+pub fn listed(names: [Text]) -> Text {
   if names.size < 2 { return names.join("") }
   "{names[..names.size - 1].join(", ")} and {names[names.size - 1]}"
 }

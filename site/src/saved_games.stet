@@ -56,11 +56,16 @@ pub fn keep(destination: Destination, played: Playthrough) {
 
   moves: List<Move> = if played.game.is_won() { [] } else { played.moves }
 
-  // A wild herd or a made corral holds its place even at no moves, since Undo may bring its game back.
+  // A wild herd or a made corral holds its place even at no moves, since Undo may bring its game
+  // back.
   text: Text? = if moves.is_empty() and destination is :corral(_) {
     none
   } else {
-    json.encode(SavedGame { wild_herd: wild_herd_at(destination), made: code_at(destination), moves })
+    json.encode(SavedGame {
+      wild_herd: wild_herd_at(destination),
+      made: code_at(destination),
+      moves,
+    })
   }
 
   // If the browser won't save, the game goes on without.

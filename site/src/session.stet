@@ -19,9 +19,9 @@ live saved_scores = storage.slot("scores", Scores {}, from_text: read_scores)
 pub live best = @saved_scores.value
 
 // A link's corral is judged before it opens. The game is only shown, and played, at `game`.
-pub type Screen = game | opening | damaged_link
+pub type Screen = game | opening | damaged_link | workshop
 
-pub var screen: Screen = if router.query("made") is none { :game } else { :opening }
+pub var screen: Screen = if router.query("made") is none { asked_screen() } else { :opening }
 pub var open_at = addressed()
 pub live puzzle = @open_at.puzzle()
 var progress = reopened()
@@ -46,6 +46,10 @@ fn addressed() -> Destination {
   corral_numbered(router.query("corral") else "") else next_on_trail()
 }
 
+fn asked_screen() -> Screen {
+  if router.query("workshop") is none { :game } else { :workshop }
+}
+
 pub fn next_on_trail() -> Destination { :corral(@best.first_unfinished() else 0) }
 
 // Returns none if the code can't be read, or its corral wouldn't get a link.
@@ -65,11 +69,12 @@ task follow_address {
 
   found = if router.query("made") is some(code) { await linked(code) } else { addressed() }
   wanted = found else return show(:damaged_link)
-  router.replace(wanted.address())
-  if wanted == @open_at and @screen == :game { return }
+  asked = asked_screen()
+  router.replace(if asked == :game { wanted.address() } else { wanted.workshop_address() })
+  if wanted == @open_at and asked == @screen { return }
   @open_at = wanted
   @progress = reopened()
-  show(:game)
+  show(asked)
 }
 
 fn show(next: Screen) {

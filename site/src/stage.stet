@@ -1,6 +1,7 @@
 // Where everything stands in the picture. On a wide screen the gate is on the left, and on a tall
 // one the corral is turned so that the gate is at the top.
 import ./rules/corral { Corral }
+import ./rules/llama { Spot }
 import ./rules/ropes { Post }
 
 // The pixels of a phone's height that the board doesn't get.
@@ -31,14 +32,18 @@ pub data Stage {
 }
 
 pub fn Stage.new(corral: Corral, window: Point) -> Stage {
-  cells = cells_of(corral)
+  Stage.for_spots(corral.posts().map(post => corral.spot(post)), window)
+}
+
+// The last spot is the cart's, and the others' places are in `llamas`.
+pub fn Stage.for_spots(spots: [Spot], window: Point) -> Stage {
+  cells = cells_of(spots)
   if window.y > window.x { tall_stage(cells, window.y) } else { wide_stage(cells) }
 }
 
 // Each post's column and row, counted from the first row that's in use. The cart's comes last.
-fn cells_of(corral: Corral) -> List<Point> {
-  spots = corral.posts().map(post => corral.spot(post))
-  first_row = spots.map(spot => spot.row).min() else corral.cart.row
+fn cells_of(spots: [Spot]) -> List<Point> {
+  first_row = spots.map(spot => spot.row).min() else panic("there's always a cart")
   spots.map(spot => Point { x: F64(spot.column), y: F64(spot.row - first_row) })
 }
 

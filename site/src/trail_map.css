@@ -1,5 +1,7 @@
 .map { width: min(54rem, 100vw - 1rem); max-width: none }
 header, footer { display: flex; align-items: center; gap: 1rem }
+footer { flex-wrap: wrap; gap: 0.5rem }
+footer p { flex-basis: 16rem }
 h2 { margin: 0 }
 p { flex: 1; margin: 0; color: var(--muted-foreground) }
 .total { text-align: end }

@@ -27,9 +27,12 @@ pub view TrailMap(on.close) {
       }
     </ol>
     <footer>
-      <p>"Off the trail, there are more herds than you could ever load."</p>
+      <p>"Off the trail, there are more herds than you could ever load. Or make your own."</p>
       <a class="button" href={@surprise.address()} on.click={on.close()}>
         <Icon name={icons.dices}/>"Find a wild herd"
+      </a>
+      <a class="button" href={session.open_at.workshop_address()} on.click={on.close()}>
+        <Icon name={icons.hammer}/>"Workshop"
       </a>
     </footer>
   </dialog.Dialog>

@@ -27,6 +27,10 @@ pub view Victory() {
         if next is :wild(_) { "A wild herd" } else { "Next corral" }
         <Icon name={icons.arrow_right}/>
       </a>
+    } else {
+      <a class="button primary" href={session.open_at.workshop_address()} autofocus>
+        <Icon name={icons.hammer}/>"Make a corral"
+      </a>
     }
   </div>
 }

@@ -94,6 +94,10 @@ pub fn Draft.post_at(self, spot: Spot) -> Post? {
   :llama(try @herd.find_where(llama => llama.spot == spot))
 }
 
+pub fn Draft.spot(self, post: Post) -> Spot? {
+  if post is :llama(llama) { @herd.get(llama)?.spot } else { @cart }
+}
+
 pub fn Draft.is_free(self, spot: Spot) -> Bool {
   share_a_field(spot, @cart) and @post_at(spot) is none
 }

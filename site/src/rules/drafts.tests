@@ -23,7 +23,9 @@ pub fn any_draft(edit rng: Rng) -> Draft {
       0 | 1 => if free is some(spot) { draft.place_llama(spot) }
       2 => if free is some(spot) { draft.move_cart(spot) }
       3 => if one is :llama(at) { draft.remove_llama(at) }
-      4 => if one is :llama(at) { draft.set_loads(at, 1 + rng.below(4), rng.below(5), rng.below(5)) }
+      4 => if one is :llama(at) {
+        draft.set_loads(at, 1 + rng.below(4), rng.below(5), rng.below(5))
+      }
       else => _ = draft.toggle_rope(one, other)
     }
   }

@@ -13,7 +13,12 @@ data Position { layout: Size, sacks: Sacks, step: Size? }
 data Step { earlier: Size?, from_layout: Size, move: Move }
 
 // `seen` has the layouts that have been met with each way of loading the herd.
-data Explored { layouts: Layouts, seen: Map<Int, Set<Size>> = Map(), steps: List<Step> = [], tries: Int = 0 }
+data Explored {
+  layouts: Layouts,
+  seen: Map<Int, Set<Size>> = Map(),
+  steps: List<Step> = [],
+  tries: Int = 0,
+}
 
 pub type Finding = shortest(List<Move>) | no_route | gave_up
 

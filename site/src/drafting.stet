@@ -1,0 +1,135 @@
+// The draft in the workshop, and everything that its maker can do to it.
+import storage
+import extra/undo
+import ./draft_words { loads_of, name_in, place_of }
+import ./rules/draft { Draft, Limit }
+import ./rules/faults { faults_of }
+import ./rules/link { code_of, read_code }
+import ./rules/llama { Load, Spot }
+import ./rules/ropes { Post }
+
+// Undo would otherwise erase what was done in the other tab.
+live saved_code = storage.slot("draft", "", on.outside_change: forget_steps())
+pub live draft = read_code(@saved_code.value) else Draft.empty(:one_spot)
+pub live faults = faults_of(@draft)
+
+var history = undo.History<Draft>.new()
+var change_count = 0
+pub live can_undo = @history.can_undo()
+
+// What a press on the field does.
+pub table Tool | label: Str | help: Str {
+  llamas       | "Llamas"   | "Press an empty spot to place a llama, or a llama to change it."
+  ropes        | "Ropes"    | "Press two neighbors to rope them, or to remove their rope."
+  cart         | "Cart"     | "Press an empty spot to move the cart there."
+}
+
+pub var tool = Tool.llamas
+
+// The llama whose loads are being set, or the first end of a rope.
+pub var chosen: Post? = none
+
+pub live rope_start = if @tool == :ropes and @chosen is some(post) {
+  @draft.spot(post)
+} else {
+  none
+}
+
+// Why the latest press did nothing.
+pub var refusal = ""
+
+// What the latest step did, which is only for screen readers.
+pub var news = ""
+
+fn forget_steps() {
+  @history.clear()
+  @change_count = 0
+  let_go()
+}
+
+pub fn let_go() {
+  @chosen = none
+  @refusal = ""
+}
+
+pub fn pick_tool(picked: Tool) {
+  @tool = picked
+  let_go()
+}
+
+fn make_change(changed: Draft, report: Str) {
+  @refusal = ""
+  if changed == @draft { return }
+  @history.record(@draft)
+  @change_count += 1
+  @saved_code.set(code_of(changed))
+
+  // A screen reader only speaks when the text changes, so the number tells two like changes apart.
+  @news = "Change {@change_count}. {report}"
+}
+
+pub fn undo_change() {
+  var earlier = copy @draft
+  if not @history.undo(edit earlier) { return }
+  let_go()
+  @saved_code.set(code_of(earlier))
+  @news = "Change {@change_count} is undone."
+  @change_count -= 1
+}
+
+pub fn press(spot: Spot) {
+  @refusal = ""
+  post = @draft.post_at(spot) else return press_empty(spot)
+  match @tool {
+    :llamas if post != :cart => @chosen = post
+    :llamas => @refusal = "To move the cart, choose Cart first."
+    :ropes => press_for_rope(post)
+    :cart => @refusal = "That spot is taken. The cart needs an empty one."
+  }
+}
+
+fn press_empty(spot: Spot) {
+  var changed = copy @draft
+  match @tool {
+    :llamas => {
+      changed.place_llama(spot)
+      newcomer = Post.llama(changed.herd.size - 1)
+      make_change(changed, "{name_in(changed, newcomer)} is placed at {place_of(spot)}.")
+      @chosen = newcomer
+    }
+    :ropes => @refusal = "There's nobody there to tie a rope to."
+    :cart => {
+      changed.move_cart(spot)
+      make_change(changed, "The cart is moved to {place_of(spot)}.")
+    }
+  }
+}
+
+fn press_for_rope(post: Post) {
+  first = @chosen.take() else {
+    @chosen = post
+    return
+  }
+
+  if first == post { return }
+  var changed = copy @draft
+  ends = "from {name_in(changed, first)} to {name_in(changed, post)}"
+  match changed.toggle_rope(first, post) {
+    :added => make_change(changed, "A rope is tied {ends}.")
+    :removed => make_change(changed, "The rope {ends} is removed.")
+    :not_neighbors => @refusal = "A rope won't reach {ends}, since they aren't neighbors."
+  }
+}
+
+pub fn remove_llama(at: Size) {
+  var changed = copy @draft
+  changed.remove_llama(at)
+  let_go()
+  make_change(changed, "{@draft.herd[at].name} is removed, with any ropes.")
+}
+
+pub fn set_loads(at: Size, limit: Limit, starts_with: Load, wants: Load) {
+  var changed = copy @draft
+  changed.set_loads(at, limit, starts_with, wants)
+  make_change(changed, "{changed.herd[at].name} now {loads_of(changed.herd[at])}.")
+}

@@ -1,0 +1,45 @@
+// Steps and readings that the workshop's page tests share.
+import test_tabs { BrowserTab, css, wait }
+import ./playing { open_muted, shown }
+
+pub fn enter_workshop(tab: BrowserTab) {
+  tab.click("Corrals")
+  tab.click("Workshop")
+}
+
+pub fn empty_workshop() -> BrowserTab {
+  tab = open_muted("/")
+  enter_workshop(tab)
+  tab
+}
+
+pub fn spot(column: Int, row: Int) -> Text { "Empty spot at column {column}, row {row}" }
+
+// Presses each pair with the rope tool, as in "Dolly-Paco Paco-cart".
+pub fn rope(tab: BrowserTab, pairs: Str) {
+  tab.click("Ropes")
+  for pair in pairs.words() {
+    for name in pair.split('-') { tab.click(if name == "cart" { "The cart" } else { name }) }
+  }
+}
+
+pub fn set(tab: BrowserTab, name: Str, setting: Str, count: Int) {
+  tab.click("Llamas")
+  tab.click(name)
+  tab.type(setting, "{count}")
+}
+
+// What the herder says, once he's had time to think.
+pub fn opinion(tab: BrowserTab) -> Text {
+  wait(1s)
+  shown(tab, ".opinion")
+}
+
+pub fn ringed(tab: BrowserTab, names: Str) -> List<Text> {
+  all = names.words().list().map(name => Text(name))
+  all.filter(name => tab.count(css(".troubled[aria-label={name}]")) == 1)
+}
+
+pub fn description(tab: BrowserTab, name: Str) -> Text {
+  tab.attribute(name, "aria-description") else panic("everyone is described")
+}
