@@ -40,6 +40,7 @@ fn run_in_game(shortcut: Shortcut) {
 view Page() {
   <div
     class="game"
+    class.drafting={session.screen == :workshop}
     on.keydown={if @listener.press(event, keys.commands) is some(id) { run_shortcut(id) }}
   >
     <title>"{masthead.heading.title} · One Sack Too Many"</title>

@@ -2,10 +2,11 @@
 import storage
 import extra/undo
 import ./draft_words { loads_of, name_in, place_of }
-import ./rules/draft { Draft, Limit }
+import ./rules/draft { Draft, Gate, Limit, default_title, longest_title }
 import ./rules/faults { faults_of }
 import ./rules/link { code_of, read_code }
 import ./rules/llama { Load, Spot }
+import ./rules/puzzle { Puzzle }
 import ./rules/ropes { Post }
 
 // Undo would otherwise erase what was done in the other tab.
@@ -15,6 +16,9 @@ pub live faults = faults_of(@draft)
 
 var history = undo.History<Draft>.new()
 var change_count = 0
+
+// A title that's typed in one go is one change.
+var is_typing_title = false
 pub live can_undo = @history.can_undo()
 
 // What a press on the field does.
@@ -48,6 +52,7 @@ fn forget_steps() {
 }
 
 pub fn let_go() {
+  @is_typing_title = false
   @chosen = none
   @refusal = ""
 }
@@ -60,6 +65,7 @@ pub fn pick_tool(picked: Tool) {
 fn make_change(changed: Draft, report: Str) {
   @refusal = ""
   if changed == @draft { return }
+  @is_typing_title = false
   @history.record(@draft)
   @change_count += 1
   @saved_code.set(code_of(changed))
@@ -76,6 +82,29 @@ pub fn undo_change() {
   @news = "Change {@change_count} is undone."
   @change_count -= 1
 }
+
+pub fn start_empty(gate: Gate) {
+  let_go()
+  @tool = :llamas
+  spots = if gate == :one_spot { "one spot" } else { "two spots" }
+  make_change(Draft.empty(gate), "The field is empty, with {spots} at the gate.")
+}
+
+pub fn start_from(puzzle: Puzzle) {
+  let_go()
+  make_change(Draft.copy_of(puzzle), "The draft is a copy of {puzzle.title}.")
+}
+
+pub fn type_title(typed: Str) {
+  var changed = copy @draft
+  changed.retitle(if typed.is_empty() { default_title } else { typed.first_chars(longest_title) })
+  if changed == @draft { return }
+  if @is_typing_title { return @saved_code.set(code_of(changed)) }
+  make_change(changed, "The title is changed.")
+  @is_typing_title = true
+}
+
+pub fn finish_title() { @is_typing_title = false }
 
 pub fn press(spot: Spot) {
   @refusal = ""

@@ -13,6 +13,18 @@ pub fn empty_workshop() -> BrowserTab {
   tab
 }
 
+pub fn start_afresh(tab: BrowserTab, choice: Str) {
+  tab.click("Start afresh")
+  tab.click(css("[role=menuitem]", showing: choice))
+}
+
+pub fn workshop_with_copy(corral: Int) -> BrowserTab {
+  tab = open_muted("/?corral={corral}")
+  enter_workshop(tab)
+  start_afresh(tab, "Copy")
+  tab
+}
+
 pub fn spot(column: Int, row: Int) -> Text { "Empty spot at column {column}, row {row}" }
 
 // Presses each pair with the rope tool, as in "Dolly-Paco Paco-cart".

@@ -1,5 +1,19 @@
-.workshop { display: grid; grid-template: minmax(0, 1fr) / minmax(0, 1fr); position: absolute; inset: 0 }
-.field { width: 100%; height: 100%; touch-action: manipulation; user-select: none; -webkit-user-select: none }
+.workshop { display: grid; grid-template: auto 1fr / minmax(0, 1fr); height: 100% }
+.ground { position: relative; min-height: 15rem }
+
+.field {
+  position: absolute;
+  width: 100%;
+  height: 100%;
+  touch-action: manipulation;
+  user-select: none;
+  -webkit-user-select: none;
+}
+
+/* A short phone scrolls a little, so that the field is as large as a corral of the trail. */
+@media (orientation: portrait) {
+  .ground { min-height: 390px }
+}
 
 .vacancy, .invitation { stroke: light-dark(#7a5c3c, #e6d2b4); stroke-linecap: round }
 .vacancy { fill: #fff2; stroke-width: 4; stroke-dasharray: 3 12 }

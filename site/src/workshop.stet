@@ -1,6 +1,7 @@
 // The field that a draft is laid out on.
 import ./board
 import ./curve { Curve }
+import ./draft_bar { DraftBar }
 import ./draft_words { describe_spot, place_of }
 import ./drafting
 import ./pictures/cart { Cart }
@@ -14,7 +15,7 @@ import ./rules/llama { Spot }
 import ./stage { Stage }
 
 pub view Workshop() {
-  <div class="workshop"><Field/></div>
+  <div class="workshop"><DraftBar/><div class="ground"><Field/></div></div>
 }
 
 view Field() {

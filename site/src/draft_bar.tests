@@ -1,0 +1,67 @@
+import test_tabs { css }
+import ./making {
+  description, empty_workshop, enter_workshop, spot, start_afresh, workshop_with_copy,
+}
+import ./playing { give, open_muted, retie, shown }
+
+with test_tabs
+
+test "a copy is of the open puzzle as it begins, even after a reload" {
+  tab = open_muted("/?corral=5")
+  give(tab, "Dolly")
+  retie(tab, "the cart, from Pisco", "Dolly")
+  enter_workshop(tab)
+  tab.reload()
+  start_afresh(tab, "Copy “A new knot”")
+  expect shown(tab, ".news") == "Change 1. The draft is a copy of A new knot."
+  expect tab.value("Title") == "A new knot"
+  expect description(tab, "Dolly").starts_with("It starts with 2, wants 1, limit 2. Roped to Yapa.")
+}
+
+test "a wild herd can be copied" {
+  tab = open_muted("/?wild=4242")
+  enter_workshop(tab)
+  start_afresh(tab, "Copy “Fuego's gang”")
+  expect description(tab, "Rumi").starts_with("It starts with 1, wants 3, limit 3.")
+}
+
+test "Undo takes back a fresh start and a copy" {
+  tab = workshop_with_copy(1)
+  start_afresh(tab, "two spots")
+  expect tab.is_visible(spot(1, 1))
+    and tab.is_visible(spot(1, 3))
+    and tab.value("Title") == "My corral"
+  start_afresh(tab, "one spot")
+  expect tab.is_visible(spot(1, 2)) and tab.count(css(".vacancy")) == 9
+
+  tab.click("Undo")
+  expect tab.count(css(".vacancy")) == 10
+  tab.click("Undo")
+  expect tab.is_visible("Paco") and tab.value("Title") == "The last straw"
+  tab.click("Undo")
+  expect not tab.is_visible("Paco") and tab.is_disabled("Undo")
+}
+
+test "a title that's typed in one go is one change, and its letters aren't shortcuts" {
+  tab = empty_workshop()
+  tab.type("Title", "chr? first")
+  tab.focus("Llamas")
+  tab.type("Title", "Second")
+  tab.click("Undo")
+  expect tab.value("Title") == "chr? first"
+  tab.click("Undo")
+  expect tab.value("Title") == "My corral" and tab.is_disabled("Undo")
+}
+
+test "a title has up to 30 characters, however many bytes they take, and none is the default" {
+  tab = empty_workshop()
+  tab.type("Title", "🦙".repeat(31))
+  expect tab.value("Title") == "🦙".repeat(30)
+  tab.reload()
+  expect tab.value("Title") == "🦙".repeat(30)
+
+  tab.type("Title", "")
+  expect tab.value("Title") == ""
+  tab.focus("Llamas")
+  expect tab.value("Title") == "My corral"
+}
