@@ -7,4 +7,5 @@ input { flex: 1; width: 0; min-width: 0 }
 @media (max-width: 640px), (max-height: 480px) {
   .bar { padding: 0.35rem 0.75rem; font-size: 0.875rem }
   .group { flex: 1 1 100%; gap: 0.35rem }
+  .actions > * { flex: 1; gap: 0.25rem; padding-inline: 0.35rem }
 }

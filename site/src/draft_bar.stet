@@ -1,13 +1,17 @@
 // The bar above the workshop's field, with what's done to the draft as a whole.
+import browser
 import icons { Icon }
 import widgets/menus
+import ./destination { Destination }
 import ./drafting
+import ./judging
 import ./rules/draft { default_title }
 import ./session
 
 pub view DraftBar() {
   <div class="bar">
     <div class="group naming"><TitleField/><StartAfresh/></div>
+    <div class="group actions"><Sharing/></div>
   </div>
 }
 
@@ -47,4 +51,27 @@ view StartAfresh() {
       "Copy “{session.puzzle.title}”"
     </menus.MenuItem>
   </menus.Menu>
+}
+
+view Sharing() {
+  live address = judging.made.map(made => Destination.made(made).address())
+
+  <button disabled={@address is none} on.click={if @address is some(link) { copy_link(link) }}>
+    <Icon name={icons.link}/>"Copy link"
+  </button>
+  if @address is some(link) {
+    <a class="button primary" href={link}>"Open link"<Icon name={icons.arrow_right}/></a>
+  } else {
+    <button disabled>"Open link"<Icon name={icons.arrow_right}/></button>
+  }
+}
+
+action copy_link(address: Href) {
+  restart if running
+
+  drafting.answer("")
+  is_copied = await Clipboard.write("{window.location.origin}{window.location.pathname}{address}")
+  drafting.answer(
+    if is_copied { "Copied." } else { "It wouldn't copy. Open the link, and copy its address." }
+  )
 }

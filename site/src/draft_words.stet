@@ -4,6 +4,7 @@ import ./rules/draft { Draft }
 import ./rules/faults { Faults }
 import ./rules/llama { Llama, Spot }
 import ./rules/ropes { Post }
+import ./rules/verdict { Verdict, highest_par }
 
 pub fn name_in(draft: Draft, post: Post) -> Text {
   if post is :llama(llama) { draft.herd[llama].name } else { "the cart" }
@@ -48,4 +49,13 @@ pub fn complaints(draft: Draft, faults: Faults) -> Text {
   }
 
   sentences.join(" ")
+}
+
+pub fn pronounced(verdict: Verdict) -> Text {
+  match verdict {
+    :solved(solution) => "Par is {solution.par()}. It's ready to send to a friend."
+    :already_loaded => "It's already loaded. Somebody has to want a different load."
+    :no_way => "There's no way in {highest_par} moves or fewer. Try it, and see what loads you can reach."
+    :too_tangled => "It's too tangled for me to work out. Try fewer llamas, or loads that take fewer moves."
+  }
 }

@@ -3,7 +3,7 @@ import storage
 import extra/undo
 import ./draft_words { loads_of, name_in, place_of }
 import ./rules/draft { Draft, Gate, Limit, default_title, longest_title }
-import ./rules/faults { faults_of }
+import ./rules/faults { corral_of, faults_of }
 import ./rules/link { code_of, read_code }
 import ./rules/llama { Load, Spot }
 import ./rules/puzzle { Puzzle }
@@ -13,6 +13,7 @@ import ./rules/ropes { Post }
 live saved_code = storage.slot("draft", "", on.outside_change: forget_steps())
 pub live draft = read_code(@saved_code.value) else Draft.empty(:one_spot)
 pub live faults = faults_of(@draft)
+pub live corral = corral_of(@draft)
 
 var history = undo.History<Draft>.new()
 var change_count = 0
@@ -39,8 +40,8 @@ pub live rope_start = if @tool == :ropes and @chosen is some(post) {
   none
 }
 
-// Why the latest press did nothing.
-pub var refusal = ""
+// The herder's answer to the latest press, such as why it did nothing.
+pub var reply = ""
 
 // What the latest step did, which is only for screen readers.
 pub var news = ""
@@ -54,8 +55,10 @@ fn forget_steps() {
 pub fn let_go() {
   @is_typing_title = false
   @chosen = none
-  @refusal = ""
+  @reply = ""
 }
+
+pub fn answer(words: Str) { @reply = words }
 
 pub fn pick_tool(picked: Tool) {
   @tool = picked
@@ -63,7 +66,7 @@ pub fn pick_tool(picked: Tool) {
 }
 
 fn make_change(changed: Draft, report: Str) {
-  @refusal = ""
+  @reply = ""
   if changed == @draft { return }
   @is_typing_title = false
   @history.record(@draft)
@@ -107,13 +110,13 @@ pub fn type_title(typed: Str) {
 pub fn finish_title() { @is_typing_title = false }
 
 pub fn press(spot: Spot) {
-  @refusal = ""
+  @reply = ""
   post = @draft.post_at(spot) else return press_empty(spot)
   match @tool {
     :llamas if post != :cart => @chosen = post
-    :llamas => @refusal = "To move the cart, choose Cart first."
+    :llamas => @reply = "To move the cart, choose Cart first."
     :ropes => press_for_rope(post)
-    :cart => @refusal = "That spot is taken. The cart needs an empty one."
+    :cart => @reply = "That spot is taken. The cart needs an empty one."
   }
 }
 
@@ -126,7 +129,7 @@ fn press_empty(spot: Spot) {
       make_change(changed, "{name_in(changed, newcomer)} is placed at {place_of(spot)}.")
       @chosen = newcomer
     }
-    :ropes => @refusal = "There's nobody there to tie a rope to."
+    :ropes => @reply = "There's nobody there to tie a rope to."
     :cart => {
       changed.move_cart(spot)
       make_change(changed, "The cart is moved to {place_of(spot)}.")
@@ -146,7 +149,7 @@ fn press_for_rope(post: Post) {
   match changed.toggle_rope(first, post) {
     :added => make_change(changed, "A rope is tied {ends}.")
     :removed => make_change(changed, "The rope {ends} is removed.")
-    :not_neighbors => @refusal = "A rope won't reach {ends}, since they aren't neighbors."
+    :not_neighbors => @reply = "A rope won't reach {ends}, since they aren't neighbors."
   }
 }
 

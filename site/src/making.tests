@@ -41,6 +41,27 @@ pub fn set(tab: BrowserTab, name: Str, setting: Str, count: Int) {
   tab.type(setting, "{count}")
 }
 
+// The llamas are named in the order of their loads.
+pub fn want(tab: BrowserTab, names: Str, loads: [Int]) {
+  for at, name in names.words().list() { set(tab, name, "Wants", loads[at]) }
+}
+
+// The address that "Copy link" gives, from its path onward.
+pub fn copied_link(tab: BrowserTab) -> Text {
+  wait(1s)
+  tab.click("Copy link")
+  link = tab.copied() else panic("the link was copied")
+  (site, some(query)) = link.cut('?') else panic("it has a query")
+  expect site.starts_with("http") and site.ends_with("/")
+  "/?{query}"
+}
+
+pub fn has_link(tab: BrowserTab) -> Bool {
+  wait(1s)
+  expect tab.is_enabled("Copy link") == (tab.count(css(`a[href*="made="]`)) == 1)
+  tab.is_enabled("Copy link")
+}
+
 // What the herder says, once he's had time to think.
 pub fn opinion(tab: BrowserTab) -> Text {
   wait(1s)

@@ -39,10 +39,10 @@ test "the herder rings whoever the cart has left behind, and a llama takes its r
   rope(tab, "Dolly-Paco Paco-Inca Inca-cart")
   tab.click("Cart")
   tab.click("Paco")
-  expect shown(tab, ".refusal") == "That spot is taken. The cart needs an empty one."
+  expect shown(tab, ".reply") == "That spot is taken. The cart needs an empty one."
   tab.click(spot(2, 1))
   expect opinion(tab) == "Inca has a rope that no longer reaches the cart."
-  expect ringed(tab, "Dolly Paco Inca") == ["Inca"] and tab.count(css(".refusal")) == 0
+  expect ringed(tab, "Dolly Paco Inca") == ["Inca"] and tab.count(css(".reply")) == 0
 
   tab.click("Llamas")
   tab.click("Dolly")
