@@ -23,7 +23,7 @@ fn run_shortcut(shortcut: Shortcut) {
     :help => @overlay = :help
     :undo if session.screen == :workshop => drafting.undo_change()
     :put_back if session.screen == :workshop => drafting.let_go()
-    else => if session.screen == :game { run_in_game(shortcut) }
+    else => if session.is_playing { run_in_game(shortcut) }
   }
 }
 
@@ -47,13 +47,13 @@ view Page() {
     <Masthead on.map={@overlay = :map} on.help={@overlay = :help}/>
     <main>
       match session.screen {
-        :game => <Board/>
+        :game | :trial => <Board/>
         :opening => <OpeningLink/>
         :damaged_link => <DamagedLink/>
         :workshop => <Workshop/>
       }
     </main>
-    if session.screen is :game | :workshop { <Panel/> }
+    if session.is_playing or session.screen == :workshop { <Panel/> }
     match @overlay {
       :nothing => {}
       :map => <TrailMap on.close={@overlay = :nothing}/>

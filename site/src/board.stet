@@ -25,7 +25,7 @@ fn window_size() -> Point {
 }
 
 pub view Board() {
-  live stage = Stage(session.puzzle.corral, @window)
+  live stage = Stage(session.start, @window)
 
   <svg
     class="board"

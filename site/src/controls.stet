@@ -10,8 +10,18 @@ pub view Controls() {
     <button disabled={session.attempt.moves == 0} on.click={session.start_over()}>
       <Icon name={icons.rotate_ccw}/>"Start over"
     </button>
-    <button disabled={session.attempt.is_won()} on.click={session.ask_for_hint()}>
-      <Icon name={icons.lightbulb}/>"Hint"
-    </button>
+    if not session.attempt.is_trial {
+      <button disabled={session.attempt.is_won()} on.click={session.ask_for_hint()}>
+        <Icon name={icons.lightbulb}/>"Hint"
+      </button>
+    }
   </div>
+  if session.attempt.is_trial {
+    <div class="controls">
+      <button on.click={session.end_trial()}><Icon name={icons.hammer}/>"Back to the draft"</button>
+      <button class="primary" on.click={session.want_these_loads()}>
+        <Icon name={icons.check}/>"Want these loads"
+      </button>
+    </div>
+  }
 }

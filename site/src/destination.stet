@@ -24,6 +24,7 @@ pub fn Destination.address(self) -> Href {
 
 // The workshop's address names the puzzle that's open behind it, which is the one that it can copy.
 pub fn Destination.workshop_address(self) -> Href { "{@address()}&workshop=draft" }
+pub fn Destination.trial_address(self) -> Href { "{@address()}&workshop=trial" }
 
 pub fn Destination.puzzle(self) -> Puzzle {
   match self {

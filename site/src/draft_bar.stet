@@ -1,6 +1,7 @@
 // The bar above the workshop's field, with what's done to the draft as a whole.
 import browser
 import icons { Icon }
+import router
 import widgets/menus
 import ./destination { Destination }
 import ./drafting
@@ -11,7 +12,12 @@ import ./session
 pub view DraftBar() {
   <div class="bar">
     <div class="group naming"><TitleField/><StartAfresh/></div>
-    <div class="group actions"><Sharing/></div>
+    <div class="group actions">
+      <button disabled={drafting.corral is none} on.click={router.push(session.open_at.trial_address())}>
+        <Icon name={icons.play}/>"Try it"
+      </button>
+      <Sharing/>
+    </div>
   </div>
 }
 

@@ -2,8 +2,10 @@
 import storage
 import extra/undo
 import ./draft_words { loads_of, name_in, place_of }
+import ./remarks { listed }
 import ./rules/draft { Draft, Gate, Limit, default_title, longest_title }
 import ./rules/faults { corral_of, faults_of }
+import ./rules/game { Game }
 import ./rules/link { code_of, read_code }
 import ./rules/llama { Load, Spot }
 import ./rules/puzzle { Puzzle }
@@ -56,6 +58,12 @@ pub fn let_go() {
   @is_typing_title = false
   @chosen = none
   @reply = ""
+}
+
+// So that old news isn't read out again when the maker comes back.
+pub fn put_tools_down() {
+  let_go()
+  @news = ""
 }
 
 pub fn answer(words: Str) { @reply = words }
@@ -164,4 +172,12 @@ pub fn set_loads(at: Size, limit: Limit, starts_with: Load, wants: Load) {
   var changed = copy @draft
   changed.set_loads(at, limit, starts_with, wants)
   make_change(changed, "{changed.herd[at].name} now {loads_of(changed.herd[at])}.")
+}
+
+pub fn want_loads_of(trial: Game) {
+  var changed = copy @draft
+  changed.want_loads_of(trial)
+  wants = changed.herd.map(llama => "{llama.name} wants {llama.wants}")
+  @news = "They want these loads already."
+  make_change(changed, "{listed(wants)}.")
 }

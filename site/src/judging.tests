@@ -54,9 +54,10 @@ test "a draft with no way, or that's already loaded, gets no link" {
   tab = workshop_with_copy(1)
   expect has_par(tab, 3) and has_link(tab)
   want(tab, "Dolly Paco", [1, 1])
-  expect has_no_way(tab) and not has_link(tab)
+  expect has_no_way(tab) and not has_link(tab) and tab.is_enabled("Try it")
   want(tab, "Dolly Paco", [0, 0])
   expect opinion(tab).starts_with("It's already loaded.") and not has_link(tab)
+  expect tab.is_enabled("Try it")
 }
 
 test "a draft with a fault has its llamas named and ringed, and gets no link" {
@@ -70,6 +71,7 @@ test "a draft with a fault has its llamas named and ringed, and gets no link" {
   for _ in 0..2 {
     expect opinion(tab) == "Dolly and Yapa have no rope path to the cart."
     expect ringed(tab, "Dolly Pisco Yapa") == ["Dolly", "Yapa"] and not has_link(tab)
+    expect tab.is_disabled("Try it")
     tab.reload()
   }
 

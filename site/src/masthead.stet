@@ -1,5 +1,6 @@
 // The bar above the corral.
 import icons { Icon }
+import ./drafting
 import ./session
 import ./sound
 
@@ -10,10 +11,11 @@ pub live heading = match session.screen {
   :opening => Heading { caption: "A link", title: "One moment" }
   :damaged_link => Heading { caption: "A link", title: "Damaged link" }
   :workshop => Heading { caption: "Make a corral", title: "The workshop" }
+  :trial => Heading { caption: "Trying a draft", title: drafting.draft.title }
 }
 
 // A made corral can have any title, even one from the trail, so its caption always shows.
-live is_made = session.screen == :game and session.open_at is :made(_)
+live is_made = session.screen == :trial or (session.screen == :game and session.open_at is :made(_))
 
 pub view Masthead(on.map, on.help) {
   live sound_label = if sound.is_on { "Mute" } else { "Unmute" }

@@ -19,7 +19,7 @@ pub view Panel() {
       } else if session.is_celebrating {
         <Victory/>
       } else {
-        <Speech>{session.remark.words(session.puzzle, session.attempt.corral)}</Speech>
+        <Speech>{session.remark.words(session.advice, session.attempt.corral)}</Speech>
       }
     </div>
     <p class="news sr-only" aria-live="polite">
@@ -47,7 +47,7 @@ view Tally() {
   <div class="tally">
     <p class="moves">
       <strong>{session.attempt.moves.with_noun("move", "moves")}</strong>
-      " · par {session.puzzle.par}"
+      if not session.attempt.is_trial { " · par {session.puzzle.par}" }
     </p>
     <p class="ledger">
       "{sacks.loads.sum()} on llamas + {sacks.returned} in the cart = {sacks.handed_out} handed out"

@@ -1,7 +1,6 @@
 // What the herder says.
 import ./rules/corral { Corral, Refusal }
 import ./rules/hints { Hint }
-import ./rules/puzzle { Puzzle }
 import ./rules/ropes { Knot, Post }
 import ./rules/sacks { Wave }
 
@@ -14,9 +13,9 @@ pub type Remark =
   | thinking
   | hint(Hint)
 
-pub fn Remark.words(self, puzzle: Puzzle, corral: Corral) -> Text {
+pub fn Remark.words(self, advice: Str, corral: Corral) -> Text {
   match self {
-    :advice => puzzle.advice
+    :advice => advice
     :out_of_reach(llama) => {
       in_reach = corral.herd.filter(other => other.is_at_gate()).map(other => other.name)
       "I can't reach {corral.herd[llama].name} from the gate, only {listed(in_reach)}."

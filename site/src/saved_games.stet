@@ -54,6 +54,10 @@ pub fn keep(destination: Destination, played: Playthrough) {
   // A made corral never writes over a game of the trail or the wild herd's, or the stars.
   claim before Storage.set(_, key, _) { (key == "made game") == (destination is :made(_)) }
 
+  // A trial is played in front of the open puzzle, and mustn't be taken for its game.
+  claim if played.game.is_trial { Storage.set never called }
+
+  if played.game.is_trial { return }
   moves: List<Move> = if played.game.is_won() { [] } else { played.moves }
 
   // A wild herd or a made corral holds its place even at no moves, since Undo may bring its game

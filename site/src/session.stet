@@ -1,9 +1,11 @@
 // The game that's being played, and everything that a player can do to it.
+import extra/undo
 import router
 import storage
 import ./aside
 import ./beats { beats_of }
 import ./destination { Destination, corral_numbered, wild_numbered }
+import ./drafting
 import ./playback
 import ./remarks { Remark, cascade_report, name_of }
 import ./rules/corral { Retying }
@@ -18,15 +20,24 @@ import ./saved_games
 live saved_scores = storage.slot("scores", Scores {}, from_text: read_scores)
 pub live best = @saved_scores.value
 
-// A link's corral is judged before it opens. The game is only shown, and played, at `game`.
-pub type Screen = game | opening | damaged_link | workshop
+// A link's corral is judged before it opens. The workshop and its trials leave the open puzzle as
+// it was, to be copied.
+pub type Screen = game | opening | damaged_link | workshop | trial
 
-pub var screen: Screen = if router.query("made") is none { asked_screen() } else { :opening }
+pub var screen: Screen = if router.query("made") is not none { :opening } else if asked_screen() == :game { :game } else { :workshop }
+pub live is_playing = @screen is :game | :trial
 pub var open_at = addressed()
 pub live puzzle = @open_at.puzzle()
 var progress = reopened()
 pub live attempt = @progress.played.game
+pub live start = @progress.played.start
 pub live can_undo = @progress.history.can_undo()
+pub live advice: Text = if @attempt.is_trial {
+  "Play by the usual rules. When you like what they're carrying, choose “Want these loads”."
+} else {
+  @puzzle.advice
+}
+
 pub var remark = Remark.advice
 
 // The knot in the player's hand. Its rope stays as it was until the knot is tied somewhere else.
@@ -47,7 +58,8 @@ fn addressed() -> Destination {
 }
 
 fn asked_screen() -> Screen {
-  if router.query("workshop") is none { :game } else { :workshop }
+  part = router.query("workshop") else return :game
+  if part == "trial" and drafting.corral is not none { :trial } else { :workshop }
 }
 
 pub fn next_on_trail() -> Destination { :corral(@best.first_unfinished() else 0) }
@@ -70,21 +82,49 @@ task follow_address {
   found = if router.query("made") is some(code) { await linked(code) } else { addressed() }
   wanted = found else return show(:damaged_link)
   asked = asked_screen()
-  router.replace(if asked == :game { wanted.address() } else { wanted.workshop_address() })
+  router.replace(match asked {
+    :workshop => wanted.workshop_address()
+    :trial => wanted.trial_address()
+    else => wanted.address()
+  })
+
   if wanted == @open_at and asked == @screen { return }
   @open_at = wanted
-  @progress = reopened()
+  @progress = if asked == :trial and drafting.corral is some(tried) {
+    Progress { played: Playthrough(tried, is_trial: true), history: undo.History.new() }
+  } else {
+    reopened()
+  }
+
   show(asked)
+}
+
+// Another tab may change the draft, and then these aren't its loads.
+task end_stale_trial {
+  run while @screen == :trial and drafting.corral != @start
+
+  end_trial()
+}
+
+pub fn end_trial() {
+  show(:workshop)
+  router.return_to(@open_at.workshop_address())
+}
+
+pub fn want_these_loads() {
+  drafting.want_loads_of(@attempt)
+  end_trial()
 }
 
 fn show(next: Screen) {
   @screen = next
+  if next != :workshop { drafting.put_tools_down() }
   clear_the_air()
 }
 
 pub fn start_over() {
   if @attempt.moves == 0 { return }
-  @progress.history.record(replace(edit @progress.played, Playthrough(@puzzle.corral)))
+  @progress.history.record(replace(edit @progress.played, Playthrough(@start, is_trial: @attempt.is_trial)))
   clear_the_air()
   finish_going_back("Started over.")
 }
@@ -181,7 +221,7 @@ pub fn tie_to(post: Post) {
 pub action ask_for_hint() {
   restart if running
 
-  if @attempt.is_won() { return }
+  if @attempt.is_won() or @attempt.is_trial { return }
   @held = none
   @remark = :thinking
 

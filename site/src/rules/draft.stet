@@ -1,5 +1,6 @@
 // A corral that's being made. It may be unfinished, and faults.stet says in what way.
 import ./corral { is_long_enough }
+import ./game { Game }
 import ./llama { Llama, Load, Spot }
 import ./puzzle { Puzzle }
 import ./ropes { Post, Rope }
@@ -191,4 +192,17 @@ pub fn Draft.set_loads(edit self, at: Size, limit: Limit, starts_with: Load, wan
     starts_with: min(starts_with, limit),
     wants: min(wants, limit),
   }
+}
+
+// Each llama wants what it has in a trial of this draft. Nothing else changes, even if the trial's
+// ropes have been retied.
+pub fn Draft.want_loads_of(edit self, trial: Game) {
+  require trial.corral.herd == @herd
+  claim @herd.size == old @herd.size and every at, was in old @herd {
+    @herd[at].wants == trial.sacks.loads[at] and Llama { ..@herd[at], wants: was.wants } == was
+  }
+
+  claim @title == old @title and @cart == old @cart and @ropes == old @ropes
+
+  @herd = List.filled_by(@herd.size, at => Llama { ..@herd[at], wants: trial.sacks.loads[at] })
 }

@@ -6,14 +6,21 @@ import ./sacks { Sacks, Wave, is_cascade, start_of }
 pub type Move = add_sack(Size) | retie(Retying)
 pub Move is Json
 
-pub type Game { pub readonly corral: Corral, pub readonly sacks: Sacks, pub readonly moves: Int }
+// A trial is a game in a draft, which its maker plays to see what loads can be reached.
+pub type Game {
+  pub readonly corral: Corral,
+  pub readonly sacks: Sacks,
+  pub readonly moves: Int,
+  pub readonly is_trial: Bool,
+}
   // Between moves, no llama is over its limit.
   claim @sacks.is_settled(@corral)
 
-pub fn Game.new(corral: Corral) -> Game {
+pub fn Game.new(corral: Corral, is_trial: Bool = false) -> Game {
   claim result.moves == 0 and result.corral == corral and result.sacks.is_untouched(corral)
+  claim result.is_trial == is_trial
 
-  Game { corral, sacks: Sacks(corral), moves: 0 }
+  Game { corral, sacks: Sacks(corral), moves: 0, is_trial }
 }
 
 // Returns the cascade, or none if the herder can't reach that llama.
@@ -30,7 +37,7 @@ pub fn Game.add_sack(edit self, llama: Size) -> List<Wave>? {
       and is_cascade(@corral, waves, @sacks)
   }
 
-  claim @corral == old @corral
+  claim @corral == old @corral and @is_trial == old @is_trial
   claim terminates
 
   if not (try @corral.herd.get(llama)).is_at_gate() { return none }
@@ -47,7 +54,7 @@ pub fn Game.retie(edit self, retying: Retying) -> Refusal? {
     @corral.is_retied_from(old @corral, retying) and @moves == old @moves + 1
   }
 
-  claim @sacks == old @sacks
+  claim @sacks == old @sacks and @is_trial == old @is_trial
   claim terminates
 
   refusal = @corral.retie(retying)
@@ -56,9 +63,10 @@ pub fn Game.retie(edit self, retying: Retying) -> Refusal? {
 }
 
 pub fn Game.is_won(self) -> Bool {
-  claim result == every at, llama in @corral.herd { @sacks.loads[at] == llama.wants }
+  claim result
+    == (not @is_trial and every at, llama in @corral.herd { @sacks.loads[at] == llama.wants })
 
-  @sacks.loads == @corral.herd.map(llama => Int(llama.wants))
+  not @is_trial and @sacks.loads == @corral.herd.map(llama => Int(llama.wants))
 }
 
 pub type Stars = Int where 1 <= it <= 3

@@ -10,13 +10,13 @@ pub type Playthrough {
   pub readonly game: Game,
 }
   // However a game comes back, legal moves reach it, in exactly the count that it shows.
-  claim replayed(@start, @moves) == @game
+  claim replayed(Game(@start, is_trial: @game.is_trial), @moves) == @game
   claim @game.moves == @moves.size
 
 // The game that these moves lead to, or none if one of them isn't legal.
-pub spec fn replayed(start: Corral, moves: [Move]) -> Game? {
-  last = moves.last() else return Game(start)
-  after_move(try replayed(start, moves[..moves.size - 1]), last)
+pub spec fn replayed(first: Game, moves: [Move]) -> Game? {
+  last = moves.last() else return first
+  after_move(try replayed(first, moves[..moves.size - 1]), last)
 }
 
 // A move is legal if the game accepts it, and isn't over.
@@ -30,10 +30,10 @@ fn after_move(take game: Game, move: Move) -> Game? {
   game
 }
 
-pub fn Playthrough.new(start: Corral) -> Playthrough {
-  claim result.start == start and result.moves.is_empty()
+pub fn Playthrough.new(start: Corral, is_trial: Bool = false) -> Playthrough {
+  claim result.start == start and result.moves.is_empty() and result.game.is_trial == is_trial
 
-  Playthrough { start, moves: [], game: Game(start) }
+  Playthrough { start, moves: [], game: Game(start, is_trial: is_trial) }
 }
 
 // Returns the cascade, or none if the herder can't reach that llama.
@@ -51,7 +51,7 @@ pub fn Playthrough.add_sack(edit self, llama: Size) -> List<Wave>? {
       and is_cascade(@game.corral, cascade, @game.sacks)
   }
 
-  claim @start == old @start
+  claim @start == old @start and @game.is_trial == old @game.is_trial
 
   waves = try @game.add_sack(llama)
   @moves.push(:add_sack(llama))
@@ -64,7 +64,7 @@ pub fn Playthrough.retie(edit self, retying: Retying) -> Refusal? {
   claim (result is none) == (after_move(old @game, :retie(retying)) is not none)
   claim if result is none { @moves == old @moves + [Move.retie(retying)] } else { self == old self }
   claim if result is some(reason) { @game.corral.has_reason(retying, reason) }
-  claim @start == old @start
+  claim @start == old @start and @game.is_trial == old @game.is_trial
 
   refusal = @game.retie(retying)
   if refusal is none { @moves.push(:retie(retying)) }
@@ -79,14 +79,14 @@ pub fn Progress.undo(edit self) -> Bool { @history.undo(edit @played) }
 
 // Plays a saved game's moves again. If one isn't legal, or they win, the game starts afresh.
 pub fn resume(start: Corral, moves: [Move]) -> Progress {
-  spec is_unfinished = replayed(start, moves) is some(game) and not game.is_won()
+  spec is_unfinished = replayed(Game(start), moves) is some(game) and not game.is_won()
   claim if is_unfinished { result.played.moves == moves } else { result.played.moves.is_empty() }
-  claim result.played.start == start
+  claim result.played.start == start and not result.played.game.is_trial
 
   var played = Playthrough(start), history = undo.History<Playthrough>.new()
   afresh = Progress { played, history }
   for at, move in moves {
-    invariant played.start == start and played.moves == moves[..at]
+    invariant played.start == start and played.moves == moves[..at] and not played.game.is_trial
 
     proof a_legal_game_begins_legally(start, moves, at + 1)
     if moves.size - at <= history.max_steps { history.record(played) }
@@ -98,11 +98,11 @@ pub fn resume(start: Corral, moves: [Move]) -> Progress {
 
 // Whether these are legal moves that load the herd.
 pub fn is_a_win(start: Corral, moves: [Move]) -> Bool {
-  claim result == (replayed(start, moves) is some(game) and game.is_won())
+  claim result == (replayed(Game(start), moves) is some(game) and game.is_won())
 
   var played = Playthrough(start)
   for at, move in moves {
-    invariant played.start == start and played.moves == moves[..at]
+    invariant played.start == start and played.moves == moves[..at] and not played.game.is_trial
 
     proof a_legal_game_begins_legally(start, moves, at + 1)
     if not played.play(move) { return false }
@@ -113,7 +113,9 @@ pub fn is_a_win(start: Corral, moves: [Move]) -> Bool {
 
 proof fn a_legal_game_begins_legally(start: Corral, moves: [Move], count: Size) {
   require count <= moves.size
-  claim if replayed(start, moves) is not none { replayed(start, moves[..count]) is not none }
+  claim if replayed(Game(start), moves) is not none {
+    replayed(Game(start), moves[..count]) is not none
+  }
 
   if count < moves.size {
     a_legal_game_begins_legally(start, moves[..moves.size - 1], count)
@@ -124,6 +126,7 @@ proof fn a_legal_game_begins_legally(start: Corral, moves: [Move], count: Size) 
 fn Playthrough.play(edit self, move: Move) -> Bool {
   claim result == (after_move(old @game, move) is not none)
   claim @start == old @start and if result { @moves == old @moves + [move] }
+  claim @game.is_trial == old @game.is_trial
 
   not @game.is_won() and match move {
     :add_sack(llama) => @add_sack(llama) is not none
@@ -132,6 +135,6 @@ fn Playthrough.play(edit self, move: Move) -> Bool {
 }
 
 pub proof fn an_unfinished_game_comes_back_as_it_was_left(left: Playthrough) {
-  require not left.game.is_won()
+  require not left.game.is_won() and not left.game.is_trial
   claim resume(left.start, left.moves).played == left
 }

@@ -13,7 +13,7 @@ const most_tries = 500_000
 // A corral, and a way to win it in par.
 pub type Solution { pub readonly corral: Corral, moves: List<Move> }
   claim 1 <= @moves.size <= 12
-  claim replayed(@corral, @moves) is some(game) and game.is_won()
+  claim replayed(Game(@corral), @moves) is some(game) and game.is_won()
 
 pub fn Solution.par(self) -> Int { @moves.size }
 
