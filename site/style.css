@@ -17,3 +17,8 @@
 
 body, dialog { background: var(--paper) }
 dialog h2 { font: 700 1.5rem var(--font-heading) }
+
+/* Keeps whatever has the focus from hiding behind the workshop's panel. */
+@media (orientation: portrait) {
+  :root:has(.drafting) { scroll-padding-bottom: 13rem }
+}

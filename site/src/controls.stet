@@ -10,18 +10,22 @@ pub view Controls() {
     <button disabled={session.attempt.moves == 0} on.click={session.start_over()}>
       <Icon name={icons.rotate_ccw}/>"Start over"
     </button>
-    if not session.attempt.is_trial {
-      <button disabled={session.attempt.is_won()} on.click={session.ask_for_hint()}>
-        <Icon name={icons.lightbulb}/>"Hint"
-      </button>
-    }
+    <button disabled={session.attempt.is_won()} on.click={session.ask_for_hint()}>
+      <Icon name={icons.lightbulb}/>"Hint"
+    </button>
   </div>
-  if session.attempt.is_trial {
-    <div class="controls">
-      <button on.click={session.end_trial()}><Icon name={icons.hammer}/>"Back to the draft"</button>
-      <button class="primary" on.click={session.want_these_loads()}>
-        <Icon name={icons.check}/>"Want these loads"
-      </button>
-    </div>
-  }
+}
+
+// These keep to one row, since a second would leave a phone's knots too small.
+pub view TrialControls() {
+  <div class="controls trial">
+    <button class="icon" aria-label="Undo" data-tip="Undo" disabled={not session.can_undo} on.click={session.undo_move()}>
+      <Icon name={icons.undo_2}/>
+    </button>
+    <button class="icon" aria-label="Start over" data-tip="Start over" disabled={session.attempt.moves == 0} on.click={session.start_over()}>
+      <Icon name={icons.rotate_ccw}/>
+    </button>
+    <button aria-label="Back to the draft" on.click={session.end_trial()}>"Back"</button>
+    <button class="primary" on.click={session.want_these_loads()}>"Want these loads"</button>
+  </div>
 }

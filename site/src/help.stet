@@ -50,6 +50,7 @@ pub view Help(on.close) {
     <details>
       <summary>"Keyboard"</summary>
       <p>"Tab goes to each llama and knot, and Enter presses it."</p>
+      <p>"In the workshop, Enter on a llama goes to its settings, and Escape comes back."</p>
       <shortcuts.Sheet commands={keys.commands}/>
     </details>
   </dialog.Dialog>

@@ -28,9 +28,18 @@ h2 { margin: 0; font: 700 1.3rem / 1.15 var(--font-heading) }
   hgroup p { display: none }
   .tools { grid-area: 1 / 2 / 3; gap: 0 }
 
-  /* The caption takes the place of the game's name, and a long title takes two short lines. */
+  /* The caption takes the place of the game's name, and a long title takes two short lines.
+     Any more would leave the knots too small. */
   .made h1 { position: absolute; clip-path: inset(50%) }
   .made hgroup { grid-area: 1 / 1 / 3 }
   .made hgroup p { display: block; color: var(--primary-text); line-height: 1.1 }
-  .made h2 { font-size: 0.9rem; line-height: 1 }
+
+  .made h2 {
+    display: -webkit-box;
+    overflow: hidden;
+    font-size: 0.85rem;
+    line-height: 1.1;
+    -webkit-box-orient: vertical;
+    -webkit-line-clamp: 2;
+  }
 }

@@ -7,6 +7,9 @@
   padding: 0.75rem 1.25rem;
 }
 
+/* On a short phone the workshop scrolls, and its tools stay in sight. */
+.pinned { position: sticky; bottom: 0; background: var(--paper) }
+
 p { margin: 0 }
 
 /* The message keeps one height, so that the corral doesn't jump under the pointer as it changes. */

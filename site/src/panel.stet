@@ -1,6 +1,6 @@
 // The strip under the corral, with the herder's words and the score.
 import ./bench { Bench }
-import ./controls { Controls }
+import ./controls { Controls, TrialControls }
 import ./drafting
 import ./opinion { Opinion }
 import ./pictures/herder { HerderFace }
@@ -12,7 +12,7 @@ import ./victory { Victory }
 pub view Panel() {
   is_drafting = session.screen == :workshop
 
-  <footer class="panel">
+  <footer class="panel" class.pinned={is_drafting}>
     <div class="message" role="status">
       if is_drafting {
         <Speech><Opinion/></Speech>
@@ -29,7 +29,7 @@ pub view Panel() {
       <Bench/>
     } else {
       <Tally/>
-      <Controls/>
+      if session.attempt.is_trial { <TrialControls/> } else { <Controls/> }
     }
   </footer>
 }

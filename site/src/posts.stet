@@ -74,8 +74,8 @@ view PostButton(
   </Ringed>
 }
 
-// A button with a ring round it, which its classes color.
-pub view Ringed(is_cart: Bool, place: Point, on.press, children: view(), ...g) {
+// A button with a ring round it, which its classes color. `on.press` says whether a key pressed it.
+pub view Ringed(is_cart: Bool, place: Point, on.press: Bool, children: view(), ...g) {
   (top, bottom) = if is_cart { (-70, 92) } else { (-110, 119) }
 
   <g
@@ -83,9 +83,9 @@ pub view Ringed(is_cart: Bool, place: Point, on.press, children: view(), ...g) {
     transform={place.translation()}
     role="button"
     tabindex="0"
-    on.click={on.press()}
-    on.keydown.enter={if not event.repeat { on.press() }}
-    on.keydown.space.prevent={if not event.repeat { on.press() }}
+    on.click={on.press(false)}
+    on.keydown.enter={if not event.repeat { on.press(true) }}
+    on.keydown.space.prevent={if not event.repeat { on.press(true) }}
     ...
   >
     <rect class="halo" x="-76" y={top} width="152" height={bottom - top} rx="24"/>

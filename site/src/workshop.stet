@@ -65,6 +65,7 @@ view SpotButton(spot: Spot, place: stage.Point, is_tall: Bool) {
   }
 
   <Ringed
+    id="spot-{spot.column}-{spot.row}"
     is_cart={post == :cart}
     place={place}
     class="loadable"
@@ -76,7 +77,12 @@ view SpotButton(spot: Spot, place: stage.Point, is_tall: Bool) {
     aria-label={name}
     aria-description={describe_spot(draft, spot)}
     aria-pressed={if post is not none { is_chosen }}
-    on.press={drafting.press(spot)}
+    on.press={
+      // The llama's settings would otherwise be many presses of Tab away. Escape comes back.
+      opens_settings = value and drafting.tool == :llamas and post is some(:llama(_))
+      drafting.press(spot)
+      if opens_settings { Window.focus("limit") }
+    }
   >
     match post {
       some(:llama(at)) => {
