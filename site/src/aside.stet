@@ -12,5 +12,6 @@ pub fn verdict(corral: Corral) -> Verdict {
 
 pub fn hint(progress: Progress, par: Int) -> Hint {
   (played, history) = (progress.played, progress.history)
-  await worker.run(() => hint_for(played, copy history, par)) else hint_for(played, copy history, par)
+  await worker.run(() => hint_for(played, copy history, par))
+    else hint_for(played, copy history, par)
 }

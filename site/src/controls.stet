@@ -19,10 +19,22 @@ pub view Controls() {
 // These keep to one row, since a second would leave a phone's knots too small.
 pub view TrialControls() {
   <div class="controls trial">
-    <button class="icon" aria-label="Undo" data-tip="Undo" disabled={not session.can_undo} on.click={session.undo_move()}>
+    <button
+      class="icon"
+      aria-label="Undo"
+      data-tip="Undo"
+      disabled={not session.can_undo}
+      on.click={session.undo_move()}
+    >
       <Icon name={icons.undo_2}/>
     </button>
-    <button class="icon" aria-label="Start over" data-tip="Start over" disabled={session.attempt.moves == 0} on.click={session.start_over()}>
+    <button
+      class="icon"
+      aria-label="Start over"
+      data-tip="Start over"
+      disabled={session.attempt.moves == 0}
+      on.click={session.start_over()}
+    >
       <Icon name={icons.rotate_ccw}/>
     </button>
     <button aria-label="Back to the draft" on.click={session.end_trial()}>"Back"</button>

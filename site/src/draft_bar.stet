@@ -13,7 +13,10 @@ pub view DraftBar() {
   <div class="bar">
     <div class="group naming"><TitleField/><StartAfresh/></div>
     <div class="group actions">
-      <button disabled={drafting.corral is none} on.click={router.push(session.open_at.trial_address())}>
+      <button
+        disabled={drafting.corral is none}
+        on.click={router.push(session.open_at.trial_address())}
+      >
         <Icon name={icons.play}/>"Try it"
       </button>
       <Sharing/>

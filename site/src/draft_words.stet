@@ -55,7 +55,9 @@ pub fn pronounced(verdict: Verdict) -> Text {
   match verdict {
     :solved(solution) => "Par is {solution.par()}. It's ready to send to a friend."
     :already_loaded => "It's already loaded. Somebody has to want a different load."
-    :no_way => "There's no way in {highest_par} moves or fewer. Try it, and see what loads you can reach."
-    :too_tangled => "It's too tangled for me to work out. Try fewer llamas, or loads that take fewer moves."
+    :no_way =>
+      "There's no way in {highest_par} moves or fewer. Try it, and see what loads you can reach."
+    :too_tangled =>
+      "It's too tangled for me to work out. Try fewer llamas, or loads that take fewer moves."
   }
 }

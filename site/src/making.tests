@@ -31,7 +31,9 @@ pub fn spot(column: Int, row: Int) -> Text { "Empty spot at column {column}, row
 pub fn rope(tab: BrowserTab, pairs: Str) {
   tab.click("Ropes")
   for pair in pairs.words() {
-    for name in pair.split('-') { tab.click(if name == "cart" { "The cart" } else { name }) }
+    for name in pair.split('-') {
+      tab.click(if name == "cart" { "The cart" } else { name })
+    }
   }
 }
 

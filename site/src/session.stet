@@ -1,7 +1,7 @@
 // The game that's being played, and everything that a player can do to it.
-import extra/undo
 import router
 import storage
+import extra/undo
 import ./aside
 import ./beats { beats_of }
 import ./destination { Destination, corral_numbered, wild_numbered }
@@ -24,7 +24,14 @@ pub live best = @saved_scores.value
 // it was, to be copied.
 pub type Screen = game | opening | damaged_link | workshop | trial
 
-pub var screen: Screen = if router.query("made") is not none { :opening } else if asked_screen() == :game { :game } else { :workshop }
+pub var screen: Screen = if router.query("made") is not none {
+  :opening
+} else if asked_screen() == :game {
+  :game
+} else {
+  :workshop
+}
+
 pub live is_playing = @screen is :game | :trial
 pub var open_at = addressed()
 pub live puzzle = @open_at.puzzle()
@@ -32,6 +39,7 @@ var progress = reopened()
 pub live attempt = @progress.played.game
 pub live start = @progress.played.start
 pub live can_undo = @progress.history.can_undo()
+
 pub live advice: Text = if @attempt.is_trial {
   "Play by the usual rules. When you like what they're carrying, choose “Want these loads”."
 } else {
@@ -124,7 +132,9 @@ fn show(next: Screen) {
 
 pub fn start_over() {
   if @attempt.moves == 0 { return }
-  @progress.history.record(replace(edit @progress.played, Playthrough(@start, is_trial: @attempt.is_trial)))
+  @progress.history.record(
+    replace(edit @progress.played, Playthrough(@start, is_trial: @attempt.is_trial))
+  )
   clear_the_air()
   finish_going_back("Started over.")
 }

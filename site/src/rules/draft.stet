@@ -122,14 +122,34 @@ pub fn Draft.remove_llama(edit self, gone: Size) {
   require gone < @herd.size
   claim @herd == (old @herd).without(gone) and @title == old @title and @cart == old @cart
 
-  var kept = List<Rope>()
-  for rope in @ropes {
+  var herd = @herd, kept = List<Rope>()
+  _ = herd.remove(gone)
+  for at, rope in @ropes {
+    invariant every tied in kept {
+      tied.is_among(herd.size)
+        and tied.one != tied.other
+        and (tied.is_tied_to(:cart) or is_long_enough(@cart, herd, tied))
+    }
+
+    invariant every later in 0..kept.size {
+      every earlier in 0..later { not kept[earlier].joins(kept[later].one, kept[later].other) }
+    }
+
+    invariant every tied in kept {
+      every next in at..@ropes.size {
+        @ropes[next].is_tied_to(:llama(gone))
+          or not tied.joins(
+            renumbered(@ropes[next].one, gone),
+            renumbered(@ropes[next].other, gone),
+          )
+      }
+    }
+
     if rope.is_tied_to(:llama(gone)) { continue }
     kept.push(Rope { one: renumbered(rope.one, gone), other: renumbered(rope.other, gone) })
   }
 
-  _ = @herd.remove(gone)
-  @ropes = kept
+  (@herd, @ropes) = (herd, kept)
 }
 
 fn renumbered(post: Post, gone: Size) -> Post {

@@ -1,7 +1,7 @@
 // What keeps a draft from being a corral that can be played.
-import ./corral { Corral, is_long_enough, rope_count }
+import ./corral { Corral, is_long_enough, is_neatly_tied, rope_count }
 import ./draft { Draft }
-import ./ropes { has_path_to_cart, stranded }
+import ./ropes { Rope, has_path_to_cart, stranded }
 
 // Each list has the llamas concerned.
 pub data Faults {
@@ -55,4 +55,33 @@ pub proof fn a_draft_is_sound_just_when_it_has_no_fault(draft: Draft) {
   spec faults = faults_of(draft)
   claim (corral_of(draft) is none)
     == (faults.is_nobody_at_gate or any llama in 0..draft.herd.size { faults.concern(llama) })
+
+  prove every rope in draft.ropes {
+    is_long_enough(draft.cart, draft.herd, rope)
+      or (rope.far_end(:cart) is :llama(at)
+        and at < draft.herd.size
+        and faults.too_far_from_cart.has(at))
+  } by {
+    a_rope_that_falls_short_is_a_fault(draft, rope)
+  }
+
+  prove every at in 0..draft.herd.size {
+    if faults.too_far_from_cart.has(at) {
+      any rope in draft.ropes { not is_long_enough(draft.cart, draft.herd, rope) }
+    }
+  }
+
+  prove is_neatly_tied(draft.cart, draft.herd, draft.ropes) == every at in 0..draft.herd.size {
+    not faults.too_far_from_cart.has(at) and not faults.with_too_many_ropes.has(at)
+  }
+}
+
+proof fn a_rope_that_falls_short_is_a_fault(draft: Draft, rope: Rope) {
+  require draft.ropes.has(rope)
+  claim rope.is_among(draft.herd.size)
+  claim is_long_enough(draft.cart, draft.herd, rope)
+    or (rope.far_end(:cart) is :llama(at)
+      and at < draft.herd.size
+      and rope.joins(:llama(at), :cart)
+      and not draft.herd[at].spot.is_beside(draft.cart))
 }
