@@ -49,6 +49,16 @@ test "in any small corral, the verdict is what comes of trying every move" (seed
   }
 }
 
+test "in a large corral too, no win is shorter than par" (seed: u32) {
+  set_time_limit(120s)
+  var rng = random.new(seed)
+  corral = any_corral(edit rng, 9)
+  in_reach = Model(corral).loads_in_reach(corral, 3)
+  for loads in rng.sample(in_reach.keys(), 3) + [in_reach.keys()[in_reach.size - 1]] {
+    expect (par_of(wanting(corral, loads)) else 0) == in_reach.get(loads)
+  }
+}
+
 // It takes over six million tries, which is the most that a search for hard herds of six found.
 test "the herder never gives up on six llamas" {
   set_time_limit(120s)
