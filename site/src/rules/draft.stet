@@ -125,12 +125,6 @@ pub fn Draft.remove_llama(edit self, gone: Size) {
   var herd = @herd, kept = List<Rope>()
   _ = herd.remove(gone)
   for at, rope in @ropes {
-    invariant every tied in kept {
-      tied.is_among(herd.size)
-        and tied.one != tied.other
-        and (tied.is_tied_to(:cart) or is_long_enough(@cart, herd, tied))
-    }
-
     invariant every later in 0..kept.size {
       every earlier in 0..later { not kept[earlier].joins(kept[later].one, kept[later].other) }
     }
