@@ -65,3 +65,11 @@ test "a title has up to 30 characters, however many bytes they take, and none is
   tab.focus("Llamas")
   expect tab.value("Title") == "My corral"
 }
+
+test "a letter that's typed in the menu finds its item, and isn't a shortcut" {
+  tab = empty_workshop()
+  tab.press_in("Start afresh", "enter")
+  tab.press("c")
+  tab.press("enter")
+  expect tab.value("Title") == "The last straw" and not tab.is_visible("The trail")
+}
