@@ -2,7 +2,7 @@
 
 A puzzle about loading a roped herd of llamas. Each wants an exact number of sacks, and you can only reach those at the gate. A llama that's given more than its limit shrugs one sack along each of its ropes, which may set off others.
 
-Press a llama at the gate to add a sack. To retie a rope, drag one of its knots, or press the knot and then its new owner. Tab and Enter work too, and a key that's held on a llama or a knot counts as one press. There's a trail of 16 corrals, and 99,999 wild herds that are made up from the number in their address. Par is the fewest moves possible, and earns three stars. Your best results on the trail are kept in the browser, and so are your half-played games.
+Press a llama at the gate to add a sack. To retie a rope, drag one of its knots, or press the knot and then its new owner. Tab and Enter work too, and a key that's held on a llama or a knot counts as one press. There's a trail of 16 corrals, and 99,999 wild herds that are made up from the number in their address. Par is the fewest moves possible, and earns three stars. Your best results on the trail are kept in the browser, and so are your half-played games. In the workshop you can make a corral of your own, and send it to a friend as a link.
 
 It's a web page of HTML and SVG, written in Stet. Stet's pages are experimental, and this one has only been tried in Chromium.
 
@@ -25,7 +25,7 @@ These are **proved**, for every corral and every run of moves.
 - Every llama always has a rope path to the cart, and a retying that would leave one without is refused.
 - A retying moves the knot that was named to the post that was named, and no other knot or sack. It's accepted exactly when that knot is there, goes to another post, and keeps those paths and the limits on ropes below. The reason for a refusal is a true one, and if it's that llamas would be stranded, it names just those.
 - A sack or a retying counts as one move. A move that's refused changes nothing, and isn't counted.
-- The herd is ready exactly when every llama has the load that it wants.
+- The herd is ready exactly when every llama has the load that it wants, except in a trial of a draft, which is never won.
 - A game that comes back, by reopening it or by Undo, is one that legal moves reach from its corral's start, in exactly its count of moves. No move is legal after a win.
 - Resuming the moves of an unfinished game gives that very game. If one of the moves isn't legal, or they win, it gives the start.
 - Of the saved scores that have been read as whole numbers, those below their corral's par are left out, the rest all stand, and none is made up.
@@ -53,34 +53,48 @@ The brief left some things open, and this is how they were settled.
 
 ## The workshop
 
-The map leads to a workshop, where a player makes a corral and gets a link to send to a friend.
+The map leads to a workshop, where a player makes a corral and gets a link to send to a friend. Choose Llamas, Ropes or Cart, and press the field. A rope is added or removed by pressing its two ends. Enter on a llama goes to its settings, and Escape comes back.
 
 - A draft starts from an empty field, with one spot at the gate or two, or from a copy of the open puzzle as it begins. The field is the honeycomb of corral 16, which has 11 spots, or 10 with one at the gate.
 - The maker places and removes llamas, moves the cart to an empty spot, and adds and removes ropes between neighbors. Removing a llama removes its ropes. Llamas are given names, all different.
 - Each llama has a limit from 1 to 4, a starting load and a wanted load. Lowering the limit lowers either load to fit.
-- The title is any text of 1 to 30 characters, counted as Unicode code points. A copy takes its puzzle's title, and an empty field gives the default.
-- Undo takes back each change, including a fresh start or a copy, for 1,000 steps or until a reload. A title that's typed in one go is one change. One draft is kept in the browser. All its tabs show that draft, and a change in one ends Undo and any trial in the others.
+- The title is any text of 1 to 30 characters, counted as Unicode code points. A copy takes its puzzle's title, and a title that's left empty is "My corral".
+- Undo takes back each change, including a fresh start or a copy, for 1,000 steps or until a reload. A title that's typed in one go is one change. One draft is kept in the browser. All its tabs show that draft. A change in one ends Undo in the others, and their trials too unless it's only to the title.
 - The herder says all that's wrong with a draft, and names and rings the llamas concerned: nobody at the gate, no rope path to the cart, a rope that no longer reaches, or too many ropes for a limit. Such a draft can't be tried or shared.
-- A trial follows the usual rules, with no par, no hints and no win, and isn't saved. "Want these loads" sets each wanted load to what the llama has, and changes nothing else. Leaving any other way changes nothing.
+- A trial follows the usual rules, with no par, no hints and no win, and isn't saved, so a reload starts it again. "Want these loads" sets each wanted load to what the llama has, and changes nothing else. Leaving any other way changes nothing.
 - A sound draft gets one of four verdicts: its par, from 1 to 12; that it's already loaded; that there's no way in 12 moves or fewer; or that it's too tangled. The verdict shown is always for the draft shown, and the page keeps responding while the herder thinks.
-- How much he searches is fixed, so the verdict is the same on every machine. **With seven llamas or more, he gives up once he has tried more than 500,000 moves.** With six or fewer he never does, and that covers every wild herd. No corral of the trail takes a fifth of the limit.
+- How much he searches is fixed, so the verdict is the same on every machine. **With seven llamas or more, he gives up once he has tried more than 500,000 moves.** With six or fewer he never does, and that covers every wild herd. No corral of the trail takes a fifth of the limit. Neither the limit nor the way he counts can be made stricter, or links that have been sent would stop opening.
 - Only a draft with a par gets a link. It holds the whole puzzle, and opens exactly that corral, in later versions too. It doesn't hold the par, which is worked out again on opening.
 - A link that's cut short or can't be read, or whose corral wouldn't get a link, says that it's damaged and offers the trail. Opening a link leaves the draft alone.
 - A made corral plays as a wild herd does, and is marked as made by a player. Its wins aren't saved, and lead to the workshop. One made corral keeps its unfinished game, the last that a move was made in, besides the wild herd's.
 - Nothing that's made, tried or opened changes the games or stars of the trail, or the wild herd's game.
-- The workshop works by mouse, touch and keyboard, and tells a screen reader of each change and verdict. At 375 by 600 it needs no sideways scrolling, and its targets are at least 24 pixels.
+- The workshop works by mouse, touch and keyboard, and tells a screen reader of each change and verdict. At 375 by 600 it needs no sideways scrolling, and its targets are at least 24 pixels. It scrolls down a little there, with its tools pinned in sight, and a title that takes over two lines of the masthead is shown cut short.
+
+These are **proved** of it.
+
+- In every draft, even one that's read from a link, the llamas and the cart have spots of their own on one field, the llamas have different names and limits of at least 1, and no two ropes join the same pair.
+- Placing a llama, moving the cart, adding or removing a rope, setting a limit or a load, and "Want these loads" each change just what they name. A rope is added exactly when its ends are neighbors that have none. Removing a llama leaves the other llamas as they were. That their ropes stay too is only tested.
+- Each fault has just the llamas concerned, and a draft can be tried exactly when it has none.
+- A draft is called already loaded exactly when each llama starts with what it wants, and six llamas or fewer are never too tangled.
+- A draft's code reads back as exactly that draft.
+- Whatever its link says, a made corral has the title, herd and ropes that were read from it, and all the proved rules of the game hold in it. It can be won in exactly its par, which is from 1 to 12. That last rule is **checked on every call**, by playing the solver's route through the proved rules. That no win is shorter is only tested.
+- Saving a made corral's game writes to no key but the made corrals' own, and a trial's game is never saved.
 
 ## Where the proofs stop
 
-They cover `Game`, `Playthrough` and `Scores`, from what the page passes in to what it gets back. That the page passes the llama or the knot that was pressed, and records a game under the right title, is only tested. So are turning saved text into moves and scores, that the page resumes a game in the corral that it was saved for, and which step Undo goes back to.
+They cover `Game`, `Playthrough`, `Scores`, `Draft` and `Made`, from what the page passes in to what it gets back. That the page passes the llama or the knot that was pressed, and records a game under the right title, is only tested. So are turning saved text into moves and scores, that the page resumes a game in the corral that it was saved for, and which step Undo goes back to.
 
-Nothing proves that a call can't panic. Indexes, overflow, that the page makes no move after a win, and that a llama neither starts with nor wants more than its limit, are **checked at run time** wherever the compiler couldn't prove them.
+Nothing proves that a call can't panic. Indexes, overflow, that the page makes no move after a win, that a title has 1 to 30 characters, and that a llama neither starts with nor wants more than its limit, are **checked at run time** wherever the compiler couldn't prove them.
 
 ## What's only tested
 
 Several of these use rules/model.tests, a plain model of the game that calls none of its rules.
 
 - **Par,** and so "Nobody could do it in fewer moves". The model tries every move in all 16 corrals and in 560 wild herds, and slow/every_wild_herd.sh does that for all 99,999. The solver is also compared with it in generated corrals of up to six llamas, with one or two at the gate, up to six moves deep.
+- **That a made corral's par is the fewest moves, and that "no way" is true.** Verdicts are compared with the model up to 12 moves deep in generated corrals of up to five llamas and in corral 9, and up to three moves deep with up to nine llamas. Every corral of the trail, and generated wild herds, get their own par.
+- **That a verdict takes under ten seconds** was only measured. The hardest six llamas that a search could find took 2.4 s in the built page, and ten llamas took up to 2.6 s in Node. A verdict, and a made corral's hint, is worked out in a worker. If no worker can be loaded, it holds up the page instead.
+- **That a damaged link opens nothing.** A code has a checksum. The tests cut generated codes at every letter and change each letter, forge codes that break the rules, and pin one code for later versions.
+- **That the workshop leaves the stars alone,** and that the page shows a verdict only with its own draft.
 - **Hints.** After random moves in wild herds, the model checks that a hint keeps par in reach, or takes back just enough. A page test wins each of the 16 corrals in par by following the hints.
 - **That each wild address gives a puzzle, and always the same one.** The tests pin one herd in full, on the page too, and 500 by a checksum. The slow script pins them all, as native code or as JavaScript.
 - **That the order of the shrugs doesn't matter.** Long games in generated corrals of up to nine llamas are compared with the model, which settles one llama at a time.
@@ -95,11 +109,14 @@ Several of these use rules/model.tests, a plain model of the game that calls non
 |-|-|
 | rules/ | The rules and their claims, with no vars or views. Read ropes, corral, sacks, game and playthrough in that order. lemmas/sacks.stet shows why a cascade ends |
 | rules/solver, hints, trail, wild | The search for the fewest moves, and the puzzles |
+| rules/draft, faults, verdict, link | A draft and its changes, what's wrong with it, its par, and its code |
 | rules/model.tests, samples.tests, census.tests | What the tests share: the plain model, sample corrals, and the checks of a wild herd |
 | session, playback, grip | The state: the game, the cascade that's being shown, and the pointer |
+| drafting, judging, aside | The workshop's state: the draft, its verdict, and the searches that run in a worker |
 | saved_games | Unfinished games in the browser's storage |
-| stage, curve, beats, remarks | Plain functions for the layout, the animation and the herder's words |
+| stage, curve, beats, remarks, draft_words | Plain functions for the layout, the animation and the herder's words |
 | app, board, posts, rigging, panel | The main views |
+| workshop, draft_bar, bench, opinion, link_notices | The workshop's views, and what a link shows in place of its corral |
 | pictures/ | Drawings, which know nothing of the state |
 
-The page uses Stet's look, icons, dialog, tooltips, shortcuts and extra/undo. It leaves out toasts, since the herder explains a refusal, and his words should stay for as long as the llamas that they name are ringed. It leaves out extra/sortable, since a knot is dragged to a place and not into an order, and extra/zoomable, since the whole corral is always fitted to the window.
+The page uses Stet's look, icons, dialog, menus, tooltips, shortcuts and extra/undo. It leaves out toasts, since the herder explains a refusal, and his words should stay for as long as the llamas that they name are ringed. It leaves out extra/sortable, since a knot is dragged to a place and not into an order, and extra/zoomable, since the whole corral is always fitted to the window. The workshop's three tools are the look's segmented buttons and not tabs, since they all act on the one field.
