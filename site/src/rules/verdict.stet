@@ -15,7 +15,14 @@ pub type Solution { pub readonly corral: Corral, moves: List<Move> }
   claim 1 <= @moves.size <= 12
   claim replayed(Game(@corral), @moves) is some(game) and game.is_won()
 
-pub fn Solution.par(self) -> Int { @moves.size }
+pub fn Solution.par(self) -> Int {
+  // Three stars are never out of reach.
+  claim any moves: List<Move> {
+    moves.size == result and replayed(Game(@corral), moves) is some(game) and game.is_won()
+  }
+
+  @moves.size
+}
 
 pub type Verdict = solved(Solution) | already_loaded | no_way | too_tangled
 
