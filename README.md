@@ -51,6 +51,18 @@ The brief left some things open, and this is how they were settled.
 - A screen reader is told of each move, Undo and Start over, with the count of moves. While a knot is held, each llama's description and the cart's says whether it can take that knot. A click that comes with no pointer or key works on a knot as Enter does. **No real screen reader has been tried.**
 - A llama's tag marks the load that it wants, and too few, right and too many differ by more than color. Labels keep clear of knots. In a window of 375 by 600, labels are at least 11 pixels and each knot's target at least 24, with no scrolling.
 
+## Corrections
+
+When a game's last move was a retying, retying that same rope again is a correction. This goes for the trail, wild herds, made corrals and trials.
+
+- The two count as one move, and one Undo takes back both. A rope can be corrected any number of times.
+- If the rope again joins the two that it joined before that last move, they count as no move, and the game is just as Undo would have left it. The move before is then the last, and can be corrected in its turn.
+- **A retying that leaves the rope with neither of the ends that it had before that last move is an ordinary move.** The ticket made no such exception, but no one retying moves both ends, and a free one would beat par: wild herd 1, whose par is 5, could be won in 4. Either knot can be moved in a correction, so long as the rope ends up at one of those two.
+- A sack in between, or a retying of another rope, makes it an ordinary move too. A retying is refused just as it would be otherwise, and the rope can still be corrected after that.
+- The last move is that of the game as it stands, also after a reload or an Undo. Opening a saved game corrects nothing, so one from before there were corrections keeps its count.
+- The herder says that he won't charge for it, and a screen reader is told so, with the count of moves. Hints never suggest a correction.
+- The game is kept as it is after any move. So a correction takes the place of another wild herd's game, or another made corral's, even if it leaves no moves.
+
 ## The workshop
 
 The map leads to a workshop, where a player makes a corral and gets a link to send to a friend. Choose Llamas, Ropes or Cart, and press the field. A rope is added or removed by pressing its two ends. Enter on a llama goes to its settings, and Escape comes back.
