@@ -49,6 +49,23 @@ pub fn Model.with_retying(self, corral: Corral, kept: Int, from: Int, to: Int) -
   Model { ropes: ropes.sorted(), piles: @piles }
 }
 
+// A game is a list of steps, from its start to where it stands. This is the game after a retying
+// that leads to `next`.
+pub fn with_retying_counted(steps: [Model], next: Model) -> List<Model> {
+  [.., earlier, last] = steps else return steps + [next]
+
+  // The last move made a rope if it was a retying, and it's the same rope if that has now gone.
+  if not last.ropes.any(rope => not earlier.ropes.has(rope) and not next.ropes.has(rope)) {
+    return steps + [next]
+  }
+
+  first = earlier.ropes.first_where(rope => not next.ropes.has(rope))
+  (a, b) = first else return steps[..steps.size - 1]
+  (c, d) = next.ropes.first_where(rope => not earlier.ropes.has(rope)) else panic("it went somewhere")
+  keeps_an_end = a == c or a == d or b == c or b == d
+  if keeps_an_end { steps[..steps.size - 1] + [next] } else { steps + [next] }
+}
+
 fn are_neighbors(corral: Corral, a: Int, b: Int) -> Bool {
   one = corral.herd.get(a)?.spot else corral.cart
   other = corral.herd.get(b)?.spot else corral.cart

@@ -71,11 +71,57 @@ pub fn Playthrough.retie(edit self, retying: Retying) -> Refusal? {
   refusal
 }
 
+// The game as it was before its last move. Undo may have forgotten that, so it's played again.
+fn Playthrough.without_last_move(self) -> Playthrough {
+  require not @moves.is_empty()
+
+  var earlier = Playthrough(@start, is_trial: @game.is_trial)
+  for move in @moves[..@moves.size - 1] {
+    if not earlier.play(move) { panic("these moves have been played before") }
+  }
+
+  earlier
+}
+
+// The one retying that does the work of the last move and then `next`, which the corral allows. If
+// the rope goes back where it was, that's from a post to itself. There's none if the rope would
+// have neither of its earlier ends, since moving both for one move would beat par.
+fn Playthrough.merged_with_last(self, next: Retying) -> Retying? {
+  :retie(last) = try @moves.last() else return none
+  if next.rope != last.rope { return none }
+  if next.from == last.to { return Retying { ..last, to: next.to } }
+  if next.to == last.from { return Retying { ..next, to: last.to } }
+  none
+}
+
 // A game, and the steps that Undo goes back through.
 pub data Progress { played: Playthrough, history: undo.History<Playthrough> }
 
 // Returns false if there's no step to take back.
 pub fn Progress.undo(edit self) -> Bool { @history.undo(edit @played) }
+
+// What came of a player's retying. A correction replaces the last move, or else cancels it.
+pub type Outcome = refused(Refusal) | charged | corrected | canceled
+
+// A correction is an Undo and a fresh retying, so the moves that are saved never hold one.
+pub fn Progress.retie(edit self, retying: Retying) -> Outcome {
+  require not @played.game.is_won()
+
+  before = copy @played
+  if @played.retie(retying) is some(refusal) { return :refused(refusal) }
+  merged = before.merged_with_last(retying) else {
+    @history.record(before)
+    return :charged
+  }
+
+  _ = @undo()
+  @played = before.without_last_move()
+  if merged.from == merged.to { return :canceled }
+
+  @history.record(@played)
+  if @played.retie(merged) is not none { panic("these ropes have just been allowed") }
+  :corrected
+}
 
 // Plays a saved game's moves again. If one isn't legal, or they win, the game starts afresh.
 pub fn resume(start: Corral, moves: [Move]) -> Progress {

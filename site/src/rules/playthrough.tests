@@ -1,6 +1,7 @@
 import random
-import ./model { Model, number_of }
+import ./model { Model, number_of, with_retying_counted }
 import ./samples { any_corral }
+import ./ropes { Post }
 import ./trail { trail }
 
 fn sacks_for_dolly(count: Size) -> List<Move> { List.filled(count, Move.add_sack(0)) }
@@ -60,4 +61,84 @@ test "Undo goes back through the last 1,000 moves of a long game" {
   expect resumed.played.game.moves == 1200
   while resumed.undo() {}
   expect resumed.played.game.moves == 200
+}
+
+fn expect_to_be_at(played: Playthrough, steps: [Model]) {
+  (game, plain) = (played.game, steps[steps.size - 1])
+  expect game.moves == steps.size - 1 and Model(game.corral).ropes == plain.ropes
+  expect game.sacks.loads + [game.sacks.returned] == plain.piles
+}
+
+test "corrections are counted and undone as in a plain model" (seed: u32, is_trial: Bool) {
+  var rng = random.new(seed), rope = 0
+  corral = any_corral(edit rng, 9)
+  var progress = Progress {
+    played: Playthrough(corral, is_trial: is_trial),
+    history: undo.History.new(),
+  }
+
+  var steps: List<Model> = [Model(corral)]
+  for _ in 0..300 {
+    if progress.played.game.is_won() { break }
+    (before, plain) = (copy progress, copy steps[steps.size - 1])
+    target = rng.below(corral.herd.size + 1)
+    match rng.below(30) {
+      0 => if progress.undo() { _ = steps.pop() }
+      1 => if not is_trial { progress = resume(corral, before.played.moves) }
+      2 | 3 => if plain.with_sack(corral, target) is some(next) {
+        progress.history.change(edit progress.played, it => { _ = it.add_sack(target) })
+        steps.push(next)
+      }
+      // Most retyings are refused, so it keeps to one rope for a while.
+      4 | 5 | 6 => rope = rng.below(corral.ropes.size)
+      else => {
+        ends = before.played.game.corral.ropes[rope]
+        (from, kept) = if rng.chance(0.5) { (ends.one, ends.other) } else { (ends.other, ends.one) }
+        retying = Retying { rope, from, to: corral.posts()[target] }
+        outcome = progress.retie(retying)
+        var uncorrected = copy before.played
+        if plain.with_retying(corral, number_of(corral, kept), number_of(corral, from), target)
+            is some(next) {
+          size_before = steps.size
+          steps = with_retying_counted(steps, next)
+          expect outcome == [Outcome.canceled, :corrected, :charged][steps.size - size_before + 1]
+        } else {
+          expect outcome is :refused(reason) and uncorrected.retie(retying) == reason
+          expect progress == before
+        }
+
+        if outcome is :canceled {
+          var undone = before
+          expect undone.undo() and progress.played == undone.played
+        }
+      }
+    }
+
+    expect_to_be_at(progress.played, steps)
+  }
+
+  for count in reverse 1..=steps.size {
+    expect_to_be_at(progress.played, steps[..count])
+    expect progress.undo() == (count > 1)
+  }
+}
+
+// In corral 5, rope 0 starts between Dolly and Yapa.
+const pisco = Post.llama(1)
+const yapa = Post.llama(2)
+
+fn first_rope(from: Post, to: Post) -> Retying { Retying { rope: 0, from, to } }
+
+test "a move that's further back than Undo goes can be corrected, and then undone" {
+  moves = [Move.retie(first_rope(yapa, pisco))] + sacks_for_dolly(1000)
+  var progress = resume(trail[4].corral, moves)
+  while progress.undo() {}
+  expect progress.played.game.moves == 1
+  if each(false, true) {
+    expect progress.retie(first_rope(pisco, yapa)) == :canceled
+  } else {
+    expect progress.retie(first_rope(pisco, :cart)) == :corrected and progress.undo()
+  }
+
+  expect progress.played == Playthrough(trail[4].corral) and not progress.undo()
 }
