@@ -44,8 +44,9 @@ pub view Help(on.close) {
     </div>
     <p>
       "A rope only reaches a neighbor, and a llama can have at most one more rope than its limit. "
-      "Each sack and each retying is a move. Par is the fewest moves possible, and earns three "
-      "stars. Up to {leeway} more earns two."
+      "Each sack and each retying is a move. Retying the rope that you've just retied is a free "
+      "correction, so long as it's left with one of the two ends that it had before. "
+      "Par is the fewest moves possible, and earns three stars. Up to {leeway} more earns two."
     </p>
     <details>
       <summary>"Keyboard"</summary>

@@ -10,6 +10,7 @@ pub type Remark =
   | holding
   | no_takers
   | refused(Refusal)
+  | corrected
   | thinking
   | hint(Hint)
 
@@ -23,6 +24,7 @@ pub fn Remark.words(self, advice: Str, corral: Corral) -> Text {
     :holding => "Where shall I tie it? Anyone who can take it is ringed in green."
     :no_takers => "Nobody can take this end just now. Try someone, and I'll tell you why."
     :refused(refusal) => excuse(refusal, corral)
+    :corrected => "Second thoughts? I won't charge you for the correction."
     :thinking => "Let me think…"
     :hint(hint) => suggestion(hint, corral)
   }

@@ -169,18 +169,22 @@ fn position(tab: BrowserTab) -> Text {
   shown(tab, ".tally") + posts.map(post => tab.attribute(post, "aria-description") else "").join("")
 }
 
+// What the page showed after a move. If that was a retying, this has the rope's earlier ends too.
+data Seen { position: Text, untied: Ends? = none }
+data Ends { rope: Int, posts: List<Text> }
+
 // For each corral, this just remembers what the page showed after each move.
 test "in any run of steps, a game comes back only as it was once shown" {
   set_time_limit(120s)
-  var rng = random.new(each(0..6)), games = Map<Int, List<Text>>()
+  var rng = random.new(each(0..6)), games = Map<Int, List<Seen>>()
   tab = open_muted("/")
   for _ in 0..6 {
     number = [7, 11, 15][rng.below(3)]
     tab.visit("/?corral={number}")
-    var game: List<Text> = games.get(number) else [position(tab)]
-    var steps = List<List<Text>>()
+    var game: List<Seen> = games.get(number) else [Seen { position: position(tab) }]
+    var steps = List<List<Seen>>()
     for size in 1..game.size { steps.push(game[..size]) }
-    expect position(tab) == game.last()
+    expect position(tab) == game.last()?.position
 
     for _ in 0..10 {
       match rng.below(8) {
@@ -194,14 +198,14 @@ test "in any run of steps, a game comes back only as it was once shown" {
           game = steps.pop() else game
         }
         else => {
-          try_a_move(tab, edit rng)
-          if position(tab) == game.last() { continue }
-          steps.push(game)
-          game.push(position(tab))
+          untied = try_a_move(tab, edit rng)
+          seen = Seen { position: position(tab), untied }
+          if seen.position == game.last()?.position { continue }
+          remember(tab, seen, edit game, edit steps)
         }
       }
 
-      expect position(tab) == game.last() and tab.is_disabled("Undo") == steps.is_empty()
+      expect position(tab) == game.last()?.position and tab.is_disabled("Undo") == steps.is_empty()
       expect moves(tab) == (game.size - 1).with_noun("move", "moves")
     }
 
@@ -209,13 +213,42 @@ test "in any run of steps, a game comes back only as it was once shown" {
   }
 }
 
-fn try_a_move(tab: BrowserTab, edit rng: random.Rng) {
-  if rng.chance(0.5) {
-    return tab.press_in(board_button(tab, rng.below(3)), "enter")
+// A correction takes the place of the last move, and is no move if the rope has both its ends back.
+fn remember(tab: BrowserTab, take seen: Seen, edit game: List<Seen>, edit steps: List<List<Seen>>) {
+  var move = seen
+  if copy game[game.size - 1].untied is some(earlier) and move.untied?.rope == earlier.rope {
+    ends_kept = ends_of(tab, earlier.rope).posts.count(post => earlier.posts.has(post))
+    if ends_kept > 0 {
+      game = steps.pop() else panic("the last move was a step")
+      move.untied = earlier
+    }
+
+    if ends_kept == 2 { return }
   }
 
-  knot = tab.count(css(".post")) + rng.below(tab.count(css(".knot")))
-  tab.press_in(board_button(tab, knot), "enter")
+  steps.push(game)
+  game.push(move)
+}
+
+fn ends_of(tab: BrowserTab, rope: Int) -> Ends {
+  knot = board_button(tab, tab.count(css(".post")) + 2 * rope)
+  Ends {
+    rope,
+    posts: knot.replace("Knot at ", "").split_text(", from ").list().map(post => Text(post)),
+  }
+}
+
+// If it lifts a knot, this returns the ends that its rope had.
+fn try_a_move(tab: BrowserTab, edit rng: random.Rng) -> Ends? {
+  if rng.chance(0.5) {
+    tab.press_in(board_button(tab, rng.below(3)), "enter")
+    return none
+  }
+
+  knot = rng.below(tab.count(css(".knot")))
+  untied = ends_of(tab, knot / 2)
+  tab.press_in(board_button(tab, tab.count(css(".post")) + knot), "enter")
   if tab.count(css(".welcoming")) == 1 { tab.press_in(css(".welcoming"), "enter") }
   tab.press("escape")
+  untied
 }

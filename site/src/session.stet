@@ -159,12 +159,17 @@ fn clear_the_air() {
   @news = ""
 }
 
-fn finish_move(take before: Playthrough, report: Str) {
-  @progress.history.record(before)
+fn finish_move(report: Str) {
   saved_games.keep(@open_at, @progress.played)
 
   // A screen reader only speaks when the text changes, so the number tells two like moves apart.
   @news = "Move {@attempt.moves}. {report}"
+}
+
+fn finish_correction(report: Str) {
+  saved_games.keep(@open_at, @progress.played)
+  @remark = :corrected
+  @news = "No charge for the correction. {report} Now at {@attempt.moves.with_noun("move", "moves")}."
 }
 
 fn save_score() {
@@ -186,7 +191,8 @@ fn add_sack(llama: Size) {
 
   @remark = :advice
   playback.play(beats_of(@attempt.corral, before.game.sacks, llama, waves))
-  finish_move(before, cascade_report(@attempt.corral, llama, waves))
+  @progress.history.record(before)
+  finish_move(cascade_report(@attempt.corral, llama, waves))
   if @attempt.is_won() and @open_at is :corral(_) { save_score() }
 }
 
@@ -217,15 +223,20 @@ pub fn tie_to(post: Post) {
   put_back()
   if @attempt.corral.ropes[knot.rope].is_tied_to(post) { return }
 
-  before = copy @progress.played
-  if @progress.played.retie(Retying { rope: knot.rope, from: knot.post, to: post })
-      is some(refusal) {
+  outcome = @progress.retie(Retying { rope: knot.rope, from: knot.post, to: post })
+  if outcome is :refused(refusal) {
     @remark = :refused(refusal)
     return
   }
 
   clear_the_air()
-  finish_move(before, "The rope is now tied to {name_of(@attempt.corral, post)}.")
+  report = if outcome is :canceled {
+    "The rope is back where it was."
+  } else {
+    "The rope is now tied to {name_of(@attempt.corral, post)}."
+  }
+
+  if outcome is :charged { finish_move(report) } else { finish_correction(report) }
 }
 
 pub action ask_for_hint() {
