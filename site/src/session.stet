@@ -169,7 +169,8 @@ fn finish_move(report: Str) {
 fn finish_correction(report: Str) {
   saved_games.keep(@open_at, @progress.played)
   @remark = :corrected
-  @news = "No charge for the correction. {report} Now at {@attempt.moves.with_noun("move", "moves")}."
+  @news =
+    "No charge for the correction. {report} Now at {@attempt.moves.with_noun("move", "moves")}."
 }
 
 fn save_score() {

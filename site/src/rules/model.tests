@@ -61,7 +61,8 @@ pub fn with_retying_counted(steps: [Model], next: Model) -> List<Model> {
 
   first = earlier.ropes.first_where(rope => not next.ropes.has(rope))
   (a, b) = first else return steps[..steps.size - 1]
-  (c, d) = next.ropes.first_where(rope => not earlier.ropes.has(rope)) else panic("it went somewhere")
+  (c, d) =
+    next.ropes.first_where(rope => not earlier.ropes.has(rope)) else panic("it went somewhere")
   keeps_an_end = a == c or a == d or b == c or b == d
   if keeps_an_end { steps[..steps.size - 1] + [next] } else { steps + [next] }
 }

@@ -74,9 +74,14 @@ pub fn Playthrough.retie(edit self, retying: Retying) -> Refusal? {
 // The game as it was before its last move. Undo may have forgotten that, so it's played again.
 fn Playthrough.without_last_move(self) -> Playthrough {
   require not @moves.is_empty()
+  claim result.start == @start and result.game.is_trial == @game.is_trial
+  claim result.moves == @moves[..@moves.size - 1]
 
   var earlier = Playthrough(@start, is_trial: @game.is_trial)
-  for move in @moves[..@moves.size - 1] {
+  for at, move in @moves[..@moves.size - 1] {
+    invariant earlier.start == @start and earlier.game.is_trial == @game.is_trial
+    invariant earlier.moves == @moves[..at]
+
     if not earlier.play(move) { panic("these moves have been played before") }
   }
 
@@ -103,9 +108,37 @@ pub fn Progress.undo(edit self) -> Bool { @history.undo(edit @played) }
 // What came of a player's retying. A correction replaces the last move, or else cancels it.
 pub type Outcome = refused(Refusal) | charged | corrected | canceled
 
+// How many of the ends that the rope had before the last move it has after `next`. It's 0 too
+// unless that move was a retying of the same rope.
+spec fn Playthrough.earlier_ends_kept(self, next: Retying) -> Int {
+  some(:retie(last)) = @moves.last() else return 0
+  if last.rope != next.rope { return 0 }
+  earlier =
+    replayed(Game(@start, is_trial: @game.is_trial), @moves[..@moves.size - 1]) else return 0
+  ends = [@game.corral.ropes[next.rope].far_end(next.from), next.to]
+  ends.count(end => earlier.corral.ropes[next.rope].is_tied_to(end))
+}
+
 // A correction is an Undo and a fresh retying, so the moves that are saved never hold one.
 pub fn Progress.retie(edit self, retying: Retying) -> Outcome {
   require not @played.game.is_won()
+  spec was = old @played
+  claim (result is :refused(_)) == not was.game.corral.allows(retying)
+  claim match result {
+    :refused(reason) => self == old self and was.game.corral.has_reason(retying, reason)
+    :charged =>
+      was.earlier_ends_kept(retying) == 0 and @played.moves == was.moves + [Move.retie(retying)]
+    :corrected => was.earlier_ends_kept(retying) == 1
+      and @played.moves.size == was.moves.size
+      and @played.moves[..was.moves.size - 1] == was.moves[..was.moves.size - 1]
+    :canceled =>
+      was.earlier_ends_kept(retying) == 2 and @played.moves == was.moves[..was.moves.size - 1]
+  }
+
+  // Whatever it costs, the knot goes where the player put it, and no sack or other rope moves.
+  claim result is :refused(_) or @played.game.corral.is_retied_from(was.game.corral, retying)
+  claim @played.game.sacks == was.game.sacks
+  claim @played.start == was.start and @played.game.is_trial == was.game.is_trial
 
   before = copy @played
   if @played.retie(retying) is some(refusal) { return :refused(refusal) }
