@@ -1,7 +1,11 @@
 // The herd, the cart and the ropes between them, and the rule for retying a rope.
 import json { Json }
 import ./llama { Llama, Spot }
-import ./ropes { Post, Rope, has_path_to_cart, is_tethered, stranded }
+import ./ropes {
+  Post, Rope, are_alike, has_path_to_cart, is_tethered, like_ropes_reach_as_far, stranded,
+}
+
+part lemmas/corral
 
 pub type Corral {
   pub readonly cart: Spot,

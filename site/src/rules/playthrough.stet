@@ -1,6 +1,6 @@
 // A game, with the moves that led to it. The moves are what's saved.
 import extra/undo
-import ./corral { Corral, Refusal, Retying }
+import ./corral { Corral, Refusal, Retying, a_retying_to_a_corral_is_allowed }
 import ./game { Game, Move }
 import ./sacks { Wave, is_cascade, start_of }
 
@@ -82,7 +82,8 @@ fn Playthrough.without_last_move(self) -> Playthrough {
     invariant earlier.start == @start and earlier.game.is_trial == @game.is_trial
     invariant earlier.moves == @moves[..at]
 
-    if not earlier.play(move) { panic("these moves have been played before") }
+    proof a_legal_game_begins_legally(Game(@start, is_trial: @game.is_trial), @moves, at + 1)
+    _ = earlier.play(move)
   }
 
   earlier
@@ -147,12 +148,18 @@ pub fn Progress.retie(edit self, retying: Retying) -> Outcome {
     return :charged
   }
 
+  spec wanted = @played.game.corral
+
+  // Undo drops the last move's step, if it still has it.
   _ = @undo()
   @played = before.without_last_move()
   if merged.from == merged.to { return :canceled }
 
   @history.record(@played)
-  if @played.retie(merged) is not none { panic("these ropes have just been allowed") }
+
+  // This can't be refused, since it leads to ropes that have just been allowed.
+  proof a_retying_to_a_corral_is_allowed(@played.game.corral, wanted, merged)
+  _ = @played.retie(merged)
   :corrected
 }
 
@@ -167,7 +174,7 @@ pub fn resume(start: Corral, moves: [Move]) -> Progress {
   for at, move in moves {
     invariant played.start == start and played.moves == moves[..at] and not played.game.is_trial
 
-    proof a_legal_game_begins_legally(start, moves, at + 1)
+    proof a_legal_game_begins_legally(Game(start), moves, at + 1)
     if moves.size - at <= history.max_steps { history.record(played) }
     if not played.play(move) { return afresh }
   }
@@ -183,21 +190,19 @@ pub fn is_a_win(start: Corral, moves: [Move]) -> Bool {
   for at, move in moves {
     invariant played.start == start and played.moves == moves[..at] and not played.game.is_trial
 
-    proof a_legal_game_begins_legally(start, moves, at + 1)
+    proof a_legal_game_begins_legally(Game(start), moves, at + 1)
     if not played.play(move) { return false }
   }
 
   played.game.is_won()
 }
 
-proof fn a_legal_game_begins_legally(start: Corral, moves: [Move], count: Size) {
+proof fn a_legal_game_begins_legally(first: Game, moves: [Move], count: Size) {
   require count <= moves.size
-  claim if replayed(Game(start), moves) is not none {
-    replayed(Game(start), moves[..count]) is not none
-  }
+  claim if replayed(first, moves) is not none { replayed(first, moves[..count]) is not none }
 
   if count < moves.size {
-    a_legal_game_begins_legally(start, moves[..moves.size - 1], count)
+    a_legal_game_begins_legally(first, moves[..moves.size - 1], count)
   }
 }
 

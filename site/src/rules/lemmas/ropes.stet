@@ -46,3 +46,22 @@ proof fn none_is_missed_within(ropes: [Rope], is_found: [Bool], steps: Int) {
 
   if steps >= 0 { none_is_missed_within(ropes, is_found, steps - 1) }
 }
+
+// The same ropes in the same order, though any may have its ends the other way round.
+pub spec fn are_alike(ropes: [Rope], others: [Rope]) -> Bool {
+  ropes.size == others.size and every at, rope in ropes { others[at].joins(rope.one, rope.other) }
+}
+
+pub proof fn like_ropes_reach_as_far(ropes: [Rope], others: [Rope], post: Post, steps: Int) {
+  require are_alike(ropes, others)
+  claim if is_within(ropes, post, steps) { is_within(others, post, steps) }
+
+  if steps < 0 { return }
+  prove every at, rope in ropes {
+    if rope.is_tied_to(post) and is_within(ropes, rope.far_end(post), steps - 1) {
+      others[at].is_tied_to(post) and is_within(others, others[at].far_end(post), steps - 1)
+    }
+  } by {
+    like_ropes_reach_as_far(ropes, others, rope.far_end(post), steps - 1)
+  }
+}
