@@ -79,7 +79,6 @@ fn Playthrough.without_last_move(self) -> Playthrough {
 
   var earlier = Playthrough(@start, is_trial: @game.is_trial)
   for at, move in @moves[..@moves.size - 1] {
-    invariant earlier.start == @start and earlier.game.is_trial == @game.is_trial
     invariant earlier.moves == @moves[..at]
 
     proof a_legal_game_begins_legally(Game(@start, is_trial: @game.is_trial), @moves, at + 1)

@@ -17,14 +17,5 @@ proof fn like_ropes_are_legal(corral: Corral, ropes: [Rope]) {
     has_path_to_cart(ropes, llama) and rope_count(ropes, llama) == rope_count(corral.ropes, llama)
   } by {
     like_ropes_reach_as_far(corral.ropes, ropes, :llama(llama), corral.herd.size)
-    like_ropes_count_the_same(corral.ropes, ropes, llama)
   }
-}
-
-proof fn like_ropes_count_the_same(ropes: [Rope], others: [Rope], llama: Size) {
-  require are_alike(ropes, others)
-  claim rope_count(ropes, llama) == rope_count(others, llama)
-
-  if ropes.is_empty() { return }
-  like_ropes_count_the_same(ropes[..ropes.size - 1], others[..ropes.size - 1], llama)
 }
