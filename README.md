@@ -24,7 +24,7 @@ These are **proved**, for every corral and every run of moves.
 - Every move comes to an end, with its cascade, and between moves no llama is over its limit.
 - Every llama always has a rope path to the cart, and a retying that would leave one without is refused.
 - A retying moves the knot that was named to the post that was named, and no other knot or sack. It's accepted exactly when that knot is there, goes to another post, and keeps those paths and the limits on ropes below. The reason for a refusal is a true one, and if it's that llamas would be stranded, it names just those.
-- A sack or a retying counts as one move. A move that's refused changes nothing, and isn't counted.
+- A sack or a retying counts as one move, unless it's a correction, as below. A move that's refused changes nothing, and isn't counted.
 - The herd is ready exactly when every llama has the load that it wants, except in a trial of a draft, which is never won.
 - A game that comes back, by reopening it or by Undo, is one that legal moves reach from its corral's start, in exactly its count of moves. No move is legal after a win.
 - Resuming the moves of an unfinished game gives that very game. If one of the moves isn't legal, or they win, it gives the start.
@@ -63,6 +63,13 @@ When a game's last move was a retying, retying that same rope again is a correct
 - The herder says that he won't charge for it, and a screen reader is told so, with the count of moves. Hints never suggest a correction.
 - The game is kept as it is after any move. So a correction takes the place of another wild herd's game, or another made corral's, even if it leaves no moves.
 
+These are **proved** of them.
+
+- A retying is accepted exactly when the rules above allow it, whether or not it would be a correction, and a refusal has a true reason and changes nothing.
+- After a retying of the same rope, it costs nothing if the rope is left with one of the ends that it had before that move, and takes that move back if it's left with both. Any other retying costs one move. The moves before the last stay as they were.
+- A correction puts the knot where the player did, and moves no sack and no other rope.
+- A corrected game is still one that ordinary moves reach in exactly its count, so corrections make no win shorter than it could be without them.
+
 ## The workshop
 
 The map leads to a workshop, where a player makes a corral and gets a link to send to a friend. Choose Llamas, Ropes or Cart, and press the field. A rope is added or removed by pressing its two ends. Enter on a llama goes to its settings, and Escape comes back.
@@ -94,7 +101,7 @@ These are **proved** of it.
 
 ## Where the proofs stop
 
-They cover `Game`, `Playthrough`, `Scores`, `Draft` and `Made`, from what the page passes in to what it gets back. That the page passes the llama or the knot that was pressed, and records a game under the right title, is only tested. So are turning saved text into moves and scores, that the page resumes a game in the corral that it was saved for, and which step Undo goes back to.
+They cover `Game`, `Playthrough`, `Scores`, `Draft` and `Made`, from what the page passes in to what it gets back. That the page passes the llama or the knot that was pressed, and records a game under the right title, is only tested. So are turning saved text into moves and scores, that the page resumes a game in the corral that it was saved for, and which step Undo goes back to, after a correction too.
 
 Nothing proves that a call can't panic. Indexes, overflow, that the page makes no move after a win, that a title has 1 to 30 characters, and that a llama neither starts with nor wants more than its limit, are **checked at run time** wherever the compiler couldn't prove them.
 
@@ -107,6 +114,7 @@ Several of these use rules/model.tests, a plain model of the game that calls non
 - **That a verdict takes under ten seconds** was only measured. The hardest six llamas that a search could find took 2.4 s in the built page, and ten llamas took up to 2.6 s in Node. A verdict, and a made corral's hint, is worked out in a worker. If no worker can be loaded, it holds up the page instead.
 - **That a damaged link opens nothing.** A code has a checksum. The tests cut generated codes at every letter and change each letter, forge codes that break the rules, and pin one code for later versions.
 - **That the workshop leaves the stars alone,** and that the page shows a verdict only with its own draft.
+- **That one Undo takes back a retying and its corrections.** Random retyings, sacks, Undos and reloads in generated corrals are compared with the model, and each refusal's reason with that of a plain retying.
 - **Hints.** After random moves in wild herds, the model checks that a hint keeps par in reach, or takes back just enough. A page test wins each of the 16 corrals in par by following the hints.
 - **That each wild address gives a puzzle, and always the same one.** The tests pin one herd in full, on the page too, and 500 by a checksum. The slow script pins them all, as native code or as JavaScript.
 - **That the order of the shrugs doesn't matter.** Long games in generated corrals of up to nine llamas are compared with the model, which settles one llama at a time.
@@ -119,7 +127,7 @@ Several of these use rules/model.tests, a plain model of the game that calls non
 
 | In site/src | What it has |
 |-|-|
-| rules/ | The rules and their claims, with no vars or views. Read ropes, corral, sacks, game and playthrough in that order. lemmas/sacks.stet shows why a cascade ends |
+| rules/ | The rules and their claims, with no vars or views. Read ropes, corral, sacks, game and playthrough in that order. lemmas/sacks.stet shows why a cascade ends, and playthrough has the corrections |
 | rules/solver, hints, trail, wild | The search for the fewest moves, and the puzzles |
 | rules/draft, faults, verdict, link | A draft and its changes, what's wrong with it, its par, and its code |
 | rules/model.tests, samples.tests, census.tests | What the tests share: the plain model, sample corrals, and the checks of a wild herd |
