@@ -22,10 +22,12 @@ test "the map leads to a wild herd" {
   expect tab.address().starts_with("/?wild=") and tab.has_text(css("hgroup"), "Wild herd")
 }
 
+// Without a sack between them, the two retyings would count as no move.
 fn win_the_long_way(tab: BrowserTab) {
   retie(tab, "Pisco, from the cart", "Mango")
+  give(tab, "Inca")
   retie(tab, "Mango, from the cart", "Pisco")
-  give(tab, "Inca Inca Inca Inca")
+  give(tab, "Inca Inca Inca")
 }
 
 test "the map keeps the best result, whatever comes after it" {
