@@ -15,7 +15,7 @@ After a change to the rules, the solver, the wild herds or Stet itself, run slow
 
 ## The rules
 
-These are **proved**, for every corral and every run of moves.
+These are **proved**, for every corral and every run of moves. How the page uses them is only tested, as [Where the proofs stop](#where-the-proofs-stop) explains.
 
 - A game begins at no moves, with the corral's own ropes, each llama's starting load and an empty cart.
 - The sacks on llamas plus those returned to the cart always equal the sacks handed out, even between the shrugs of a cascade. No count of sacks is ever negative.
@@ -23,15 +23,16 @@ These are **proved**, for every corral and every run of moves.
 - In each wave of a cascade, the llamas that shrug are just those over their limits. Each sends exactly one sack along each of its ropes, to whoever is at the other end, and no other sack moves. So no sack is ever taken from the cart, or from a llama within its limit.
 - Every move comes to an end, with its cascade, and between moves no llama is over its limit.
 - Every llama always has a rope path to the cart, and a retying that would leave one without is refused.
-- A retying moves the knot that was named to the post that was named, and no other knot or sack. It's accepted exactly when that knot is there, goes to another post, and keeps those paths and the limits on ropes below. The reason for a refusal is a true one, and if it's that llamas would be stranded, it names just those.
+- A retying moves one knot to the llama or cart that was chosen, and moves no other knot or sack. It's accepted exactly when the knot goes somewhere new, and keeps those paths and the limits on ropes below.
+- The reason for a refusal is a true one. If it's that llamas would be stranded, it names just those.
 - A sack or a retying counts as one move, unless it's a correction, as below. A move that's refused changes nothing, and isn't counted.
 - The herd is ready exactly when every llama has the load that it wants, except in a trial of a draft, which is never won.
 - A game that comes back, by reopening it or by Undo, is one that legal moves reach from its corral's start, in exactly its count of moves. No move is legal after a win.
-- Resuming the moves of an unfinished game gives that very game. If one of the moves isn't legal, or they win, it gives the start.
-- Of the saved scores that have been read as whole numbers, those below their corral's par are left out, the rest all stand, and none is made up.
+- An unfinished game is reopened by playing its moves again, which gives that very game. If one of the moves isn't legal, or they win, the corral starts afresh.
+- A score is the count of moves in a win. Once the saved scores have been read, any below its corral's par is dropped, the rest all stand, and none is made up.
 - Recording a game that's won leaves its corral with the better of that game's moves and its earlier score, and changes no other corral's. A game that isn't won records nothing.
-- Par earns three stars, up to three moves more earns two, and any other win earns one.
-- The first corral that's still to do is the first on the trail with no score.
+- Par earns three stars, up to three moves more earns two, and any other win earns one. That par is the fewest moves possible is only tested.
+- The next corral to do is the first on the trail with no score. Any win counts, however few stars it earned.
 
 The brief left some things open, and this is how they were settled.
 
@@ -63,10 +64,10 @@ When a game's last move was a retying, retying that same rope again is a correct
 - The herder says that he won't charge for it, and a screen reader is told so, with the count of moves. Hints never suggest a correction.
 - The game is kept as it is after any move. So a correction takes the place of another wild herd's game, or another made corral's, even if it leaves no moves.
 
-These are **proved** of them.
+These are **proved** of corrections.
 
-- A retying is accepted exactly when the rules above allow it, whether or not it would be a correction, and a refusal has a true reason and changes nothing.
-- After a retying of the same rope, it costs nothing if the rope is left with one of the ends that it had before that move, and takes that move back if it's left with both. Any other retying costs one move. The moves before the last stay as they were.
+- A correction is accepted or refused by the same rules as any retying. A refusal has a true reason, and changes nothing.
+- Retying the rope that the last move retied is free if the rope ends up with one of the two ends that it had before that move. If it ends up with both, that move is taken back. Any other retying costs one move, and earlier moves never change.
 - A correction puts the knot where the player did, and moves no sack and no other rope.
 - A corrected game is still one that ordinary moves reach in exactly its count, so corrections make no win shorter than it could be without them.
 
@@ -89,19 +90,25 @@ The map leads to a workshop, where a player makes a corral and gets a link to se
 - Nothing that's made, tried or opened changes the games or stars of the trail, or the wild herd's game.
 - The workshop works by mouse, touch and keyboard, and tells a screen reader of each change and verdict. At 375 by 600 it needs no sideways scrolling, and its targets are at least 24 pixels. It scrolls down a little there, with its tools pinned in sight, and a title that takes over two lines of the masthead is shown cut short.
 
-These are **proved** of it.
+These are **proved** of the workshop.
 
-- In every draft, even one that's read from a link, the llamas and the cart have spots of their own on one field, the llamas have different names and limits of at least 1, and no two ropes join the same pair.
+- In every draft, even one that's read from a link, the llamas and the cart each have a spot of their own on the field. The llamas have different names and limits of at least 1, and no two ropes join the same pair.
 - Placing a llama, moving the cart, adding or removing a rope, setting a limit or a load, and "Want these loads" each change just what they name. A rope is added exactly when its ends are neighbors that have none. Removing a llama leaves the other llamas as they were. That their ropes stay too is only tested.
-- Each fault has just the llamas concerned, and a draft can be tried exactly when it has none.
-- A draft is called already loaded exactly when each llama starts with what it wants, and six llamas or fewer are never too tangled.
-- A draft's code reads back as exactly that draft.
-- Whatever its link says, a made corral has the title, herd and ropes that were read from it, and all the proved rules of the game hold in it. It can be won in exactly its par, which is from 1 to 12. That last rule is **checked on every call**, by playing the solver's route through the proved rules. That no win is shorter is only tested.
-- Saving a made corral's game writes to no key but the made corrals' own, and a trial's game is never saved.
+- Each fault that's found in a draft names just the llamas concerned, and a draft can be tried exactly when it has no fault.
+- A draft with no fault is called already loaded exactly when each llama starts with what it wants. Six llamas or fewer are never too tangled. That "no way" is true is only tested.
+- The code that a draft is written as, in a link or in the browser, reads back as exactly that draft. That a later version still reads it is only tested.
+- A made corral has the title, herd and ropes that were read from its link. All the proved rules of the game hold in it, even if the link was forged.
+- A made corral can be won in exactly its par, which is from 1 to 12. This is **checked on every call**: a par is only given after the solver's moves have been played, and have won. That no win is shorter is only tested.
+- Saving a made corral's game never writes over the stars, the draft, a game of the trail or the wild herd's. A trial's game is never saved. That winning a made corral earns no stars on the trail is only tested.
 
 ## Where the proofs stop
 
-They cover `Game`, `Playthrough`, `Scores`, `Draft` and `Made`, from what the page passes in to what it gets back. That the page passes the llama or the knot that was pressed, and records a game under the right title, is only tested. So are turning saved text into moves and scores, that the page resumes a game in the corral that it was saved for, and which step Undo goes back to, after a correction too.
+The proofs cover the rules, and not the page that calls them. So it's only tested that the page:
+
+- acts on the llama or knot that was pressed, and shows what the rules answer;
+- saves games and scores, reads them back, and gives each to the right corral;
+- plays a trial as a trial, and opens the corral that a link or an address names;
+- goes back to the right step on Undo, after a correction too.
 
 Nothing proves that a call can't panic. Indexes, overflow, that the page makes no move after a win, that a title has 1 to 30 characters, and that a llama neither starts with nor wants more than its limit, are **checked at run time** wherever the compiler couldn't prove them.
 
