@@ -32,3 +32,31 @@ All of it was in the built page, in Chromium.
 - Whether every control can be reached, in a game and in the workshop, in 11 windows from 320 by 480 to 1280 by 450.
 
 I didn't try a screen reader, a real phone or another browser, or run slow/every_wild_herd.sh.
+
+## 2027-01-08, at 9a055e7
+
+A second review of the same code, which looked where the first didn't. I found no new bug. **The bug above is still open:** at 844 by 340 the workshop's panel covers Corrals, How to play and Mute. With the browser's text size at 24 pixels, it does at 932 by 400 too.
+
+### For the owner to decide
+
+No rule forbids these, and I saw each in the page.
+
+- **When a game can't be saved, nothing says so.** Fill the site's storage, give Bruno three sacks in corral 15, open corral 1 from the map, and go Back. It's at 0 moves, with no warning at any point. A draft that can't be saved does get a notice.
+- **Typing into a full title drops its end, without a word.** With 30 characters in the field, each letter that's typed at the start takes one off the end, which on a phone is out of sight.
+- **Large text doesn't fit a phone.** At 375 by 600 with text at 24 pixels, a trial scrolls 58 pixels sideways, and "Starts with" runs into "Wants" in the workshop. Every control can still be reached.
+- **On a narrow phone, the map's stars lie over some sketches.** See corral 16 at 360 pixels wide.
+
+### What I tried
+
+All but the last was in the built page, in Chromium.
+
+- About 4,800 random steps in the workshop, by mouse and touch, including removing llamas, moving the cart, Undo and reloads. After each, the ropes, loads and ringed faults matched a model of my own.
+- The verdicts on 136 of those drafts. Four were too tangled, and the other 132 matched a plain search of my own, including 36 of "no way".
+- Stars, games, a draft and a link that were saved by builds of a62c532, 36457b6 and da44015, as far as each had them. All came back as they were.
+- Storage that was blocked, full, or cleared from another tab. A worker whose script stalled, or came back as HTML. A trial that was reloaded, reached by Forward, or opened by its address.
+- Double clicks, a pen, two fingers, a long press, turning the phone with a knot held, and a broad finger on each part of every gate llama on the trail. Titles through an input method, and shortcuts with other modifiers and a Cyrillic layout.
+- A game of 1,500 moves, with a reload, a correction and a hint, each well under a second. Six hundred wild herds, of which the slowest opened in 0.1 s.
+- Whether every control can be reached in a game, a trial, a win, the workshop, the map and the help, in 14 windows from 320 to 2560 wide and at two text sizes. Dark mode and forced colors, by eye.
+- slow/every_wild_herd.sh with `--js`, which passed for all 99,999 herds.
+
+I didn't try a screen reader, a real phone or another browser.
