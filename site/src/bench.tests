@@ -98,3 +98,37 @@ test "random steps never break the workshop" {
   tab = if each(false, true) { workshop_with_copy(5) } else { empty_workshop() }
   tab.run_random_steps(80)
 }
+
+fn scroll_to_the_top(tab: BrowserTab) {
+  tab.scroll_by(css(".panel"), 0.0, -2000.0)
+  wait(1s)
+  expect tab.bounding_box(css(".game")).y == 0.0
+}
+
+fn expect_a_clear_masthead(tab: BrowserTab, width: Int) {
+  for name in ["Unmute", "How to play", "Corrals"] {
+    box = tab.bounding_box(name)
+    expect box.x >= 0.0 and box.y >= 0.0 and box.x + box.width <= F64(width)
+    for other in tab.bounding_boxes(css("h1, hgroup, main, .panel")) {
+      expect not other.overlaps(box)
+    }
+  }
+}
+
+test "on a phone that's held sideways, the workshop can be used and left" {
+  set_time_limit(120s)
+  tab = workshop_with_copy(5)
+  tab.click("Dolly")
+  (width, height) = each((844, 340), (800, 304), (740, 360), (568, 320))
+  tab.resize(width, height)
+  scroll_to_the_top(tab)
+  expect_a_clear_masthead(tab, width)
+  tab.click("Corrals")
+  expect tab.is_visible("The trail")
+  tab.click("Close")
+
+  tab.type("Limit", "3")
+  expect description(tab, "Dolly").contains("limit 3.")
+  tab.click("Undo")
+  expect description(tab, "Dolly").contains("limit 2.")
+}
