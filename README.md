@@ -89,6 +89,7 @@ The map leads to a workshop, where a player makes a corral and gets a link to se
 - A made corral plays as a wild herd does, and is marked as made by a player. Its wins aren't saved, and lead to the workshop. One made corral keeps its unfinished game, the last that a move was made in, besides the wild herd's.
 - Nothing that's made, tried or opened changes the games or stars of the trail, or the wild herd's game.
 - The workshop works by mouse, touch and keyboard, and tells a screen reader of each change and verdict. At 375 by 600 it needs no sideways scrolling, and its targets are at least 24 pixels. It scrolls down a little there, with its tools pinned in sight, and a title that takes over two lines of the masthead is shown cut short.
+- In any window of at least 560 by 300, Corrals, How to play and Mute are whole and uncovered when the page is scrolled to the top, and every other control of the workshop is within reach by scrolling. In one that's no more than 480 high, the herder's panel stands beside the field, and scrolls with it.
 
 These are **proved** of the workshop.
 
@@ -128,6 +129,7 @@ Several of these use rules/model.tests, a plain model of the game that calls non
 - **That the llamas in reach are those drawn nearest the gate,** on the trail and in 100 wild herds.
 - **That one corral never costs another its game or its stars.** Each game has its own key in the browser, and the tests damage one, and play at random in three corrals and at once in four tabs. The scores share a key, and the tests put 16 kinds of value, and generated text, in one score's place.
 - **That the board can be read.** The sizes at 375 by 600 are measured in all 16 corrals. Their starting labels are compared with every place that a knot could be, in three windows, with the fonts of the machine that runs the tests. That labels can be read over ropes was only judged from pictures.
+- **That the workshop's controls can be reached.** They're measured in 24 windows from 560 by 300 up, at the browser's usual text size.
 - **All that the page shows and does:** the sacks, ropes, stars and figures that are drawn, the herder's words, the playback of a cascade, dragging and touch, Undo, saving and what a screen reader is given. The tests run the code for sound, but nobody has listened to it.
 
 ## The files

@@ -36,3 +36,9 @@ p { margin: 0 }
   .moves strong { font-size: 1.05rem }
   .ledger { min-width: 0; font-size: 0.75rem }
 }
+
+/* Beside the field the panel may be taller than the window, and pinning its foot would push its
+   head over the masthead. */
+@media (max-height: 480px) and (min-width: 560px) {
+  .pinned { position: static }
+}
