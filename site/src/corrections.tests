@@ -1,7 +1,7 @@
 // Second thoughts about a rope, as a player meets them.
 import test_tabs { BrowserTab, css, role, wait }
 import ./making { copied_link, enter_workshop, start_afresh }
-import ./playing { board_button, drawn_loads, give, hint, open_muted, retie, shown, stars_on_map }
+import ./playing { drawn_loads, give, hint, open_muted, retie, shown, stars_on_map }
 
 with test_tabs
 
@@ -160,14 +160,37 @@ test "a correction leaves Start over to be taken back, and works after that" {
   expect moves(tab) == "0 moves" and tab.is_disabled("Undo")
 }
 
-test "a correction takes the place of another wild herd's game, as a move does" {
+test "a correction takes the place of another wild herd's game, unless it puts the rope back" {
   (one, other) = (open_muted("/?wild=1"), open_muted("/?wild=2"))
   retie(one, "Fuego, from Rumi", "Illa")
-  other.click(board_button(other, 0))
-  (to, left) = each(("The cart", "1 move"), ("Fuego", "0 moves"))
+  give(other, "Sami Sami")
+  (to, left, other_left) = each(("The cart", "1 move", "0 moves"), ("Fuego", "0 moves", "2 moves"))
   retie(one, "Illa, from Rumi", to)
+  expect moves(one) == left
   for tab in [one, other] { tab.reload() }
-  expect moves(one) == left and moves(other) == "0 moves"
+  expect moves(one) == left and moves(other) == other_left
+}
+
+fn made_from(address: Str) -> BrowserTab {
+  tab = open_muted(address)
+  enter_workshop(tab)
+  start_afresh(tab, "Copy")
+  tab.visit(copied_link(tab))
+  wait(1s)
+  tab
+}
+
+test "putting a rope back spares another made corral's game, even if it leaves a move" {
+  set_time_limit(120s)
+  (one, other) = (made_from("/?wild=1"), made_from("/?corral=5"))
+  give(one, "Fuego")
+  retie(one, "Fuego, from Rumi", "Illa")
+  give(other, "Dolly")
+  retie(one, "Illa, from Rumi", "Fuego")
+  expect moves(one) == "1 move"
+  for tab in [one, other] { tab.reload() }
+  wait(1s)
+  expect moves(one) == "0 moves" and moves(other) == "1 move"
 }
 
 test "How to play tells of corrections" {
