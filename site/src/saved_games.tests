@@ -3,6 +3,9 @@ import test_tabs { BrowserTab, css, role, wait }
 import ./playing {
   board_button, drawn_loads, follow_hints, give, hint, open_muted, retie, shown, stars_on_map,
 }
+import ./rules/draft { Draft }
+import ./rules/link { code_of }
+import ./rules/wild { wild_herd }
 
 with test_tabs
 
@@ -251,4 +254,63 @@ fn try_a_move(tab: BrowserTab, edit rng: random.Rng) -> Ends? {
   if tab.count(css(".welcoming")) == 1 { tab.press_in(css(".welcoming"), "enter") }
   tab.press("escape")
   untied
+}
+
+fn move_count(tab: BrowserTab) -> Int {
+  moves(tab).cut(' ').0.to_int() else panic("the count comes first")
+}
+
+// Who may have the far end of the rope that ties Rumi to Fuego, as wild herd 1 begins.
+const takers: List<Text> = ["Fuego", "Illa", "the cart"]
+
+fn taker(tab: BrowserTab) -> Text {
+  takers.first_where(post => tab.is_visible("Knot at {post}, from Rumi")) else panic("it's tied")
+}
+
+// A step in wild herd 1, or in a copy of it. Returns true if it made a move or changed one, and
+// false if it only went back, or did nothing.
+fn take_a_step(tab: BrowserTab, edit rng: random.Rng) -> Bool {
+  (was, count) = (taker(tab), move_count(tab))
+  match rng.below(8) {
+    0 => tab.press("r")
+    1 => tab.press("ctrl+z")
+    2 => {
+      tab.click("Fuego")
+      return true
+    }
+    else => {
+      retie(tab, "{was}, from Rumi", takers[rng.below(3)].replace("the", "The"))
+      return taker(tab) != was and move_count(tab) >= count
+    }
+  }
+
+  false
+}
+
+test "of two corrals that share a place, the one that's kept is the last that a move was made in" {
+  set_time_limit(120s)
+  is_made = each(false, true)
+  addresses = [1, 2].map(number => if is_made {
+    "/?made={code_of(Draft.copy_of(wild_herd(number)))}"
+  } else {
+    "/?wild={number}"
+  })
+
+  (tabs, looker) = (addresses.map(address => open_muted(address)), open_muted("/"))
+  wait(1s)
+  var rng = random.new(each(0..2)), last_moved = 0
+  for _ in 0..30 {
+    if rng.chance(0.3) {
+      tabs[1].click("Sami")
+      last_moved = 1
+    }
+
+    if take_a_step(tabs[0], edit rng) { last_moved = 0 }
+    for at, address in addresses {
+      looker.visit(address)
+      wait(1s)
+      expect moves(looker) == (if at == last_moved { moves(tabs[at]) } else { "0 moves" })
+      if at == 0 and last_moved == 0 { expect taker(looker) == taker(tabs[0]) }
+    }
+  }
 }
