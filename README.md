@@ -45,7 +45,7 @@ The brief left some things open, and this is how they were settled.
 - A wild herd's address always gives the same puzzle, in later versions too. Scores and games are saved by a corral's title, so titles don't change either. Saved games name llamas and ropes by their positions, so those keep their order.
 - A saved score that isn't a whole number, or is below its corral's par, counts as no score, and the next win there replaces it. Every other score stands. A believable score is trusted, even if it was edited by hand.
 - Wins in wild herds aren't saved.
-- Each corral of the trail keeps its unfinished game, and so does one wild herd, the last that a move was made in. Undo and Start over aren't moves, so they never take that place from another herd.
+- Each corral of the trail keeps its unfinished game, and so does one wild herd, the last that a move was made in. Undo, Start over and putting a rope back aren't moves, so they never take that place from another herd.
 - A game reopens as it was left, with any cascade finished, and Undo goes back through its last 1,000 moves. A game that's won isn't kept. One that can't be read, or that legal moves couldn't have reached, is dropped, and no other is.
 - With two tabs open, each plays its own game, and the latest change to a corral is the one that's kept. Opening a corral changes nothing.
 - If the browser won't save, the game can still be played, and it reopens as it was last saved.
@@ -62,7 +62,7 @@ When a game's last move was a retying, retying that same rope again is a correct
 - A sack in between, or a retying of another rope, makes it an ordinary move too. A retying is refused just as it would be otherwise, and the rope can still be corrected after that.
 - The last move is that of the game as it stands, also after a reload or an Undo. Opening a saved game corrects nothing, so one from before there were corrections keeps its count.
 - The herder says that he won't charge for it, and a screen reader is told so, with the count of moves. Hints never suggest a correction.
-- The game is kept as it is after any move. So a correction takes the place of another wild herd's game, or another made corral's, even if it leaves no moves.
+- A correction that puts the rope back is kept just as an Undo is. It never takes the place of another wild herd's game or another made corral's, however many moves it leaves. Any other correction takes that place, as a move does.
 
 These are **proved** of corrections.
 
@@ -127,7 +127,7 @@ Several of these use rules/model.tests, a plain model of the game that calls non
 - **That each wild address gives a puzzle, and always the same one.** The tests pin one herd in full, on the page too, and 500 by a checksum. The slow script pins them all, as native code or as JavaScript.
 - **That the order of the shrugs doesn't matter.** Long games in generated corrals of up to nine llamas are compared with the model, which settles one llama at a time.
 - **That the llamas in reach are those drawn nearest the gate,** on the trail and in 100 wild herds.
-- **That one corral never costs another its game or its stars.** Each game has its own key in the browser, and the tests damage one, and play at random in three corrals and at once in four tabs. The scores share a key, and the tests put 16 kinds of value, and generated text, in one score's place.
+- **That one corral never costs another its game or its stars.** Each game has its own key in the browser, and the tests damage one, and play at random in three corrals and at once in four tabs. Two wild herds, and two made corrals, are played at random side by side, to see that only a move takes the other's place. The scores share a key, and the tests put 16 kinds of value, and generated text, in one score's place.
 - **That the board can be read.** The sizes at 375 by 600 are measured in all 16 corrals. Their starting labels are compared with every place that a knot could be, in three windows, with the fonts of the machine that runs the tests. That labels can be read over ropes was only judged from pictures.
 - **That the workshop's controls can be reached.** They're measured in 24 windows from 560 by 300 up, at the browser's usual text size.
 - **All that the page shows and does:** the sacks, ropes, stars and figures that are drawn, the herder's words, the playback of a cascade, dragging and touch, Undo, saving and what a screen reader is given. The tests run the code for sound, but nobody has listened to it.

@@ -147,9 +147,14 @@ pub fn undo_move() {
 
 fn finish_going_back(report: Str) {
   @news = "{report} Now at {@attempt.moves.with_noun("move", "moves")}."
+  save_unless_displaced()
+}
 
-  // Only a move takes the place of another wild herd's game, or another made corral's.
-  if not saved_games.is_displaced(@open_at) { saved_games.keep(@open_at, @progress.played) }
+fn save_game() { saved_games.keep(@open_at, @progress.played) }
+
+// Only a move takes the place of another wild herd's game, or another made corral's.
+fn save_unless_displaced() {
+  if not saved_games.is_displaced(@open_at) { save_game() }
 }
 
 fn clear_the_air() {
@@ -160,14 +165,13 @@ fn clear_the_air() {
 }
 
 fn finish_move(report: Str) {
-  saved_games.keep(@open_at, @progress.played)
+  save_game()
 
   // A screen reader only speaks when the text changes, so the number tells two like moves apart.
   @news = "Move {@attempt.moves}. {report}"
 }
 
-fn finish_correction(report: Str) {
-  saved_games.keep(@open_at, @progress.played)
+fn announce_correction(report: Str) {
   @remark = :corrected
   @news =
     "No charge for the correction. {report} Now at {@attempt.moves.with_noun("move", "moves")}."
@@ -231,13 +235,15 @@ pub fn tie_to(post: Post) {
   }
 
   clear_the_air()
-  report = if outcome is :canceled {
-    "The rope is back where it was."
-  } else {
-    "The rope is now tied to {name_of(@attempt.corral, post)}."
+  if outcome is :canceled {
+    save_unless_displaced()
+    return announce_correction("The rope is back where it was.")
   }
 
-  if outcome is :charged { finish_move(report) } else { finish_correction(report) }
+  report = "The rope is now tied to {name_of(@attempt.corral, post)}."
+  if outcome is :charged { return finish_move(report) }
+  save_game()
+  announce_correction(report)
 }
 
 pub action ask_for_hint() {
