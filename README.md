@@ -48,7 +48,8 @@ The brief left some things open, and this is how they were settled.
 - Each corral of the trail keeps its unfinished game, and so does one wild herd, the last that a move was made in. Undo, Start over and putting a rope back aren't moves, so they never take that place from another herd.
 - A game reopens as it was left, with any cascade finished, and Undo goes back through its last 1,000 moves. A game that's won isn't kept. One that can't be read, or that legal moves couldn't have reached, is dropped, and no other is.
 - With two tabs open, each plays its own game, and the latest change to a corral is the one that's kept. Opening a corral changes nothing.
-- If the browser won't save, the game can still be played, and it reopens as it was last saved.
+- If the browser won't save, the game can still be played, and it reopens as it was last saved. A move, a correction, an Undo or a Start over that should be saved and can't be raises the notice that stars and drafts get. Opening a corral, a refused move and a trial never do.
+- That notice stays until it's dismissed, or saving works again. Once it's dismissed, whatever raised it, an unsaved game doesn't bring it back until a reload. Unsaved stars and drafts still can.
 - A screen reader is told of each move, Undo and Start over, with the count of moves. While a knot is held, each llama's description and the cart's says whether it can take that knot. A click that comes with no pointer or key works on a knot as Enter does. **No real screen reader has been tried.**
 - A llama's tag marks the load that it wants, and too few, right and too many differ by more than color. Labels keep clear of knots. In a window of 375 by 600, labels are at least 11 pixels and each knot's target at least 24, with no scrolling.
 
@@ -107,7 +108,7 @@ These are **proved** of the workshop.
 The proofs cover the rules, and not the page that calls them. So it's only tested that the page:
 
 - acts on the llama or knot that was pressed, and shows what the rules answer;
-- saves games and scores, reads them back, and gives each to the right corral;
+- saves games and scores, reads them back, gives each to the right corral, and says when it can't save;
 - plays a trial as a trial, and opens the corral that a link or an address names;
 - goes back to the right step on Undo, after a correction too.
 
@@ -142,7 +143,7 @@ Several of these use rules/model.tests, a plain model of the game that calls non
 | rules/model.tests, samples.tests, census.tests | What the tests share: the plain model, sample corrals, and the checks of a wild herd |
 | session, playback, grip | The state: the game, the cascade that's being shown, and the pointer |
 | drafting, judging, aside | The workshop's state: the draft, its verdict, and the searches that run in a worker |
-| saved_games | Unfinished games in the browser's storage |
+| saved_games, unsaved_notice | Unfinished games in the browser's storage, and the notice when one can't be saved |
 | stage, curve, beats, remarks, draft_words | Plain functions for the layout, the animation and the herder's words |
 | app, board, posts, rigging, panel | The main views |
 | workshop, draft_bar, bench, opinion, link_notices | The workshop's views, and what a link shows in place of its corral |

@@ -14,6 +14,7 @@ import ./rules/ropes { Post }
 // Undo would otherwise erase what was done in the other tab.
 live saved_code = storage.slot("draft", "", on.outside_change: forget_steps())
 pub live draft = read_code(@saved_code.value) else Draft.empty(:one_spot)
+pub live is_unsaved = @saved_code.has_failed
 pub live faults = faults_of(@draft)
 pub live corral = corral_of(@draft)
 

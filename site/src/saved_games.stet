@@ -50,14 +50,22 @@ pub fn is_displaced(destination: Destination) -> Bool {
   (saved.wild_herd is not none or saved.made is not none) and not saved.is_for(destination)
 }
 
-pub fn keep(destination: Destination, played: Playthrough) {
+// A refusal has the key and the text, which together are at least as much as there was no room for.
+pub type Keeping = saved | refused(Text) | only_a_trial
+
+pub fn keep(destination: Destination, played: Playthrough) -> Keeping {
   // A made corral never writes over a game of the trail or the wild herd's, or the stars.
   claim before Storage.set(_, key, _) { (key == "made game") == (destination is :made(_)) }
 
   // A trial is played in front of the open puzzle, and mustn't be taken for its game.
   claim if played.game.is_trial { Storage.set never called }
 
-  if played.game.is_trial { return }
+  // A game that the browser wouldn't take is never passed off as saved.
+  claim (result is :saved) == (Storage.set returned true)
+  claim (result is :refused(_)) == (Storage.set returned false)
+  claim (result is :only_a_trial) == played.game.is_trial
+
+  if played.game.is_trial { return :only_a_trial }
   moves: List<Move> = if played.game.is_won() { [] } else { played.moves }
 
   // A wild herd or a made corral holds its place even at no moves, since Undo may bring its game
@@ -72,6 +80,6 @@ pub fn keep(destination: Destination, played: Playthrough) {
     })
   }
 
-  // If the browser won't save, the game goes on without.
-  _ = Storage.set(:local, key_of(destination), text)
+  key = key_of(destination)
+  if Storage.set(:local, key, text) { :saved } else { :refused("{key}{text else ""}") }
 }

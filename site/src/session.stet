@@ -16,9 +16,11 @@ import ./rules/playthrough { Playthrough, Progress, resume }
 import ./rules/ropes { Knot, Post }
 import ./rules/scores { Scores, read_scores }
 import ./saved_games
+import ./unsaved_notice
 
 live saved_scores = storage.slot("scores", Scores {}, from_text: read_scores)
 pub live best = @saved_scores.value
+pub live are_scores_unsaved = @saved_scores.has_failed
 
 // A link's corral is judged before it opens. The workshop and its trials leave the open puzzle as
 // it was, to be copied.
@@ -150,7 +152,13 @@ fn finish_going_back(report: Str) {
   save_unless_displaced()
 }
 
-fn save_game() { saved_games.keep(@open_at, @progress.played) }
+fn save_game() {
+  match saved_games.keep(@open_at, @progress.played) {
+    :saved => unsaved_notice.withdraw()
+    :refused(entry) => unsaved_notice.raise(entry)
+    :only_a_trial => {}
+  }
+}
 
 // Only a move takes the place of another wild herd's game, or another made corral's.
 fn save_unless_displaced() {

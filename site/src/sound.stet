@@ -9,6 +9,7 @@ const fanfare = [5, 6, 8, 7, 8, 10]
 
 live saved_is_on = storage.slot("sound", true)
 pub live is_on = @saved_is_on.value
+pub live is_unsaved = @saved_is_on.has_failed
 
 // A browser only allows sound after a press, so this is made for the first note.
 var audio: AudioContext? = none

@@ -1,6 +1,7 @@
 // The notice that a game couldn't be saved.
 import random
-import test_tabs { BrowserTab, wait }
+import test_tabs { BrowserTab, css, wait }
+import ./making { enter_workshop, spot, start_afresh }
 import ./playing { give, open_muted, retie, shown }
 import ./rules/draft { Draft }
 import ./rules/link { code_of }
@@ -79,4 +80,81 @@ test "whatever the step, the notice comes just when a game would be lost, until 
       }
     }
   }
+}
+
+test "each kind of step raises the notice by itself, in a wild herd too" {
+  tab = open_muted("/?wild=1")
+  give(tab, "Fuego")
+  retie(tab, "Fuego, from Rumi", "Illa")
+  tab.set_storage_full(true)
+  match each(0..5) {
+    0 => give(tab, "Fuego")
+    1 => retie(tab, "Illa, from Rumi", "The cart")
+    2 => retie(tab, "Illa, from Rumi", "Fuego")
+    3 => tab.click("Undo")
+    else => tab.click("Start over")
+  }
+
+  expect has_notice(tab)
+}
+
+test "opening a corral, a refused move, a trial and a step that isn't kept never raise it" {
+  set_time_limit(120s)
+  tab = open_muted("/?wild=1")
+  give(tab, "Fuego")
+  give(open_muted("/?wild=2"), "Sami")
+  tab.set_storage_full(true)
+  tab.click("Undo")
+  expect moves(tab) == "0 moves" and not has_notice(tab)
+
+  tab.visit("/?corral=6")
+  retie(tab, "the cart, from Inti", "Luna")
+  give(tab, "Luna")
+  expect moves(tab) == "0 moves" and not has_notice(tab)
+
+  tab.set_storage_full(false)
+  enter_workshop(tab)
+  start_afresh(tab, "Copy")
+  tab.set_storage_full(true)
+  tab.click("Try it")
+  give(tab, "Paco Paco")
+  tab.click("Undo")
+  expect moves(tab) == "1 move" and not has_notice(tab)
+}
+
+test "a game and its stars share one notice, and once it's dismissed stars still bring it back" {
+  tab = open_muted("/?corral=1")
+  tab.set_storage_full(true)
+  give(tab, "Dolly Dolly")
+  if each(false, true) { tab.click("Dismiss") }
+  give(tab, "Dolly")
+  expect has_notice(tab) and tab.count(css("button", text: "Dismiss")) == 1
+}
+
+test "a game doesn't bring back a notice that a draft raised, unless that went by itself" {
+  tab = open_muted("/?corral=15")
+  enter_workshop(tab)
+  tab.set_storage_full(true)
+  tab.click(spot(1, 2))
+  was_dismissed = each(true, false)
+  if was_dismissed { tab.click("Dismiss") }
+  tab.set_storage_full(false)
+  tab.click(spot(3, 2))
+  expect not has_notice(tab)
+
+  tab.back()
+  tab.set_storage_full(true)
+  give(tab, "Bruno")
+  expect moves(tab) == "1 move" and has_notice(tab) == not was_dismissed
+}
+
+test "once it's dismissed, another corral's game doesn't bring it back" {
+  tab = open_muted("/?corral=15")
+  tab.set_storage_full(true)
+  give(tab, "Bruno")
+  tab.click("Dismiss")
+  tab.click("Corrals")
+  tab.click(css(".stop", showing: "The last straw"))
+  give(tab, "Dolly")
+  expect moves(tab) == "1 move" and not has_notice(tab)
 }
