@@ -91,7 +91,7 @@ test "a hint doesn't count back past a Start over" {
   give(tab, "Inca Inca")
   tab.click("Start over")
   retie(tab, "Pisco, from the cart", "Mango")
-  expect hint(tab) == "Par is out of reach from here. Undo 1 move, and ask me again."
+  expect hint(tab) == "For par, Undo 1 move, and ask me again."
 }
 
 test "the picture catches up with a player who presses very fast" {
@@ -114,7 +114,7 @@ test "a hint names a move and rings it on the board" {
 test "once par is out of reach, a hint says how far to go back" {
   tab = open_muted("/?corral=5")
   give(tab, "Dolly Dolly Dolly Dolly")
-  expect hint(tab) == "Par is out of reach from here. Undo 3 moves, and ask me again."
+  expect hint(tab) == "For par, Undo 3 moves, and ask me again."
 }
 
 test "a move that's made while the herder thinks calls the hint off" {

@@ -193,6 +193,20 @@ test "putting a rope back spares another made corral's game, even if it leaves a
   expect moves(one) == "0 moves" and moves(other) == "1 move"
 }
 
+test "a hint doesn't give up on a par that a correction would reach" {
+  tab = open_muted("/?corral=6")
+  give(tab, "Paco Paco")
+  retie(tab, "Inti, from Mote", "The cart")
+  expect hint(tab) == "For par, Undo 1 move, and ask me again."
+  retie(tab, "the cart, from Mote", "Luna")
+  expect hint(tab) == "I'd give Paco a sack."
+
+  tab.click("Start over")
+  give(tab, "Paco Paco Paco")
+  retie(tab, "Inti, from Mote", "The cart")
+  expect hint(tab) == "For par, Undo 2 moves, and ask me again."
+}
+
 test "How to play tells of corrections" {
   tab = open_muted("/")
   tab.click("How to play")

@@ -31,7 +31,7 @@ test "a link opens its corral, which is marked as made by a player and plays by 
   expect shown(tab, "hgroup") == "Made by a player Mine" and tab.title().starts_with("Mine")
   expect shown(tab, ".moves") == "0 moves · par 3"
   give(tab, "Dolly Dolly Dolly Dolly")
-  expect hint(tab) == "Par is out of reach from here. Undo 3 moves, and ask me again."
+  expect hint(tab) == "For par, Undo 3 moves, and ask me again."
   for _ in 0..3 { tab.click("Undo") }
   follow_hints(tab)
   expect tab.is_visible(role(:img, "3 of 3 stars")) and tab.stored(:local, "scores") is none

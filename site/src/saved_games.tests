@@ -67,7 +67,7 @@ test "a game that was left in a cascade opens with it finished, and a hint can c
   tab.reload()
   expect shown(tab, ".ledger") == "4 on llamas + 2 in the cart = 6 handed out"
   expect tab.count(css(".flight, .outcry")) == 0
-  expect hint(tab) == "Par is out of reach from here. Undo 3 moves, and ask me again."
+  expect hint(tab) == "For par, Undo 3 moves, and ask me again."
 }
 
 test "a win that's undone is an unfinished game again, and keeps its stars" {
