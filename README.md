@@ -62,7 +62,8 @@ When a game's last move was a retying, retying that same rope again is a correct
 - **A retying that leaves the rope with neither of the ends that it had before that last move is an ordinary move.** The ticket made no such exception, but no one retying moves both ends, and a free one would beat par: wild herd 1, whose par is 5, could be won in 4. Either knot can be moved in a correction, so long as the rope ends up at one of those two.
 - A sack in between, or a retying of another rope, makes it an ordinary move too. A retying is refused just as it would be otherwise, and the rope can still be corrected after that.
 - The last move is that of the game as it stands, also after a reload or an Undo. Opening a saved game corrects nothing, so one from before there were corrections keeps its count.
-- The herder says that he won't charge for it, and a screen reader is told so, with the count of moves. Hints never suggest a correction.
+- The herder says that he won't charge for it, and a screen reader is told so, with the count of moves.
+- Hints never suggest a correction, and never say that par can't be reached, since a correction may reach it. When no ordinary move leads to par, a hint reads "For par, Undo 1 move, and ask me again.", with as many moves as it takes.
 - A correction that puts the rope back is kept just as an Undo is. It never takes the place of another wild herd's game or another made corral's, however many moves it leaves. Any other correction takes that place, as a move does.
 
 These are **proved** of corrections.
@@ -124,7 +125,7 @@ Several of these use rules/model.tests, a plain model of the game that calls non
 - **That a damaged link opens nothing.** A code has a checksum. The tests cut generated codes at every letter and change each letter, forge codes that break the rules, and pin one code for later versions.
 - **That the workshop leaves the stars alone,** and that the page shows a verdict only with its own draft.
 - **That one Undo takes back a retying and its corrections.** Random retyings, sacks, Undos and reloads in generated corrals are compared with the model, and each refusal's reason with that of a plain retying.
-- **Hints.** After random moves in wild herds, the model checks that a hint keeps par in reach, or takes back just enough. A page test wins each of the 16 corrals in par by following the hints.
+- **Hints.** After random moves in wild herds, the model checks that a hint keeps par in reach, or takes back just enough. Its words are read in games that a correction would bring back to par. A page test wins each of the 16 corrals in par by following the hints.
 - **That each wild address gives a puzzle, and always the same one.** The tests pin one herd in full, on the page too, and 500 by a checksum. The slow script pins them all, as native code or as JavaScript.
 - **That the order of the shrugs doesn't matter.** Long games in generated corrals of up to nine llamas are compared with the model, which settles one llama at a time.
 - **That the llamas in reach are those drawn nearest the gate,** on the trail and in 100 wild herds.

@@ -111,7 +111,7 @@ test "a hint names a move and rings it on the board" {
   expect tab.name_of(css(".post.suggested")) == "Dolly"
 }
 
-test "once par is out of reach, a hint says how far to go back" {
+test "once no ordinary move leads to par, a hint says how far to go back" {
   tab = open_muted("/?corral=5")
   give(tab, "Dolly Dolly Dolly Dolly")
   expect hint(tab) == "For par, Undo 3 moves, and ask me again."

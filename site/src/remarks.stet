@@ -37,8 +37,8 @@ fn suggestion(hint: Hint, corral: Corral) -> Text {
       kept = name_of(corral, corral.ropes[retying.rope].far_end(retying.from))
       "I'd rope {kept} to {name_of(corral, retying.to)} instead of {name_of(corral, retying.from)}."
     }
-    :take_back(moves) =>
-      "Par is out of reach from here. Undo {moves.with_noun("move", "moves")}, and ask me again."
+    // The hint leaves out corrections, so it can't say that Undo is the only way to par.
+    :take_back(moves) => "For par, Undo {moves.with_noun("move", "moves")}, and ask me again."
     :start_over => "Par is too far back for Undo. Start over, and ask me again."
   }
 }
