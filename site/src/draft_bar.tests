@@ -1,4 +1,4 @@
-import test_tabs { css }
+import test_tabs { BrowserTab, css, wait }
 import ./making {
   description, empty_workshop, enter_workshop, spot, start_afresh, workshop_with_copy,
 }
@@ -64,6 +64,30 @@ test "a title has up to 30 characters, however many bytes they take, and none is
   expect tab.value("Title") == ""
   tab.focus("Llamas")
   expect tab.value("Title") == "My corral"
+}
+
+// Tries the draft, and then opens its link.
+fn expect_heading(tab: BrowserTab, title: Str) {
+  for button in ["Try it", "Open link"] {
+    wait(1s)
+    tab.click(button)
+    wait(1s)
+    expect shown(tab, "h2") == title and tab.title() == "{title} · One Sack Too Many"
+    tab.back()
+  }
+}
+
+test "a title of three spaces counts as empty, and a space can still be typed first" {
+  set_time_limit(120s)
+  tab = workshop_with_copy(5)
+  tab.type("Title", "   ")
+  expect tab.value("Title") == "   "
+  expect_heading(tab, "My corral")
+
+  tab.type("Title", " Old friends")
+  expect tab.value("Title") == " Old friends"
+  tab.reload()
+  expect tab.value("Title") == " Old friends"
 }
 
 test "a letter that's typed in the menu finds its item, and isn't a shortcut" {

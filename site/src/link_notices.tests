@@ -89,3 +89,13 @@ test "a link that can't be read, or whose corral wouldn't get one, says so and o
   tab.click("Go to the trail")
   expect shown(tab, "hgroup") == "Corral 1 of 16 The last straw"
 }
+
+test "a link that was sent with a blank title is headed My corral, and keeps its game" {
+  code = "z2pM74TxE2wtA0So6qMCiEXIo8H4rwLB-K8AwKjqwfivAcCo6sH4rwJDICAgowWOEIsh3zB41e7rAgFFRG9sbHmC"
+    + "3yd1WQABAgABRVBpc2Nvgt8ndVkBAAEAAkRZYXBhgt8ndVkBAgKC3yd1WQIB"
+  tab = open_muted("/")
+  tab.store(:local, "made game", "\{\"made\":\"{code}\",\"moves\":[\{\"add_sack\":0}]}")
+  expect moves_on_opening(tab, "/?made={code}") == "1 move" and tab.address() == "/?made={code}"
+  expect shown(tab, ".moves") == "1 move · par 3"
+  expect shown(tab, "h2") == "My corral" and tab.title() == "My corral · One Sack Too Many"
+}
