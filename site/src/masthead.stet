@@ -1,10 +1,11 @@
 // The bar above the corral.
 import icons { Icon }
 import ./drafting
+import ./rules/puzzle { ShownTitle }
 import ./session
 import ./sound
 
-pub data Heading { caption: Text, title: Text }
+pub data Heading { caption: Text, title: ShownTitle }
 
 pub live heading = match session.screen {
   :game => Heading { caption: session.open_at.caption(), title: session.puzzle.title }

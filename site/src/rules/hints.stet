@@ -7,8 +7,8 @@ import ./solver { shortest_route }
 pub type Hint = play(Move) | take_back(Int) | start_over
 
 // The next move if ordinary moves can still reach par, and otherwise how many to take back until
-// they can. The history forgets its oldest moves, so after a very long game no number may be enough.
-// It never counts back past a Start over, since par is in reach at no moves.
+// they can. The history forgets its oldest moves, so after a very long game no number may be
+// enough. It never counts back past a Start over, since par is in reach at no moves.
 pub fn hint_for(
   take played: Playthrough,
   take history: undo.History<Playthrough>,
