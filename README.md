@@ -81,6 +81,7 @@ The map leads to a workshop, where a player makes a corral and gets a link to se
 - The maker places and removes llamas, moves the cart to an empty spot, and adds and removes ropes between neighbors. Removing a llama removes its ropes. Llamas are given names, all different.
 - Each llama has a limit from 1 to 4, a starting load and a wanted load. Lowering the limit lowers either load to fit.
 - The title is any text of 1 to 30 characters, counted as Unicode code points. A copy takes its puzzle's title, and a title that's left empty is "My corral".
+- A title that's nothing but white space, which includes zero-width spaces, counts as empty. A draft or a link that already has one is shown as "My corral" too, and keeps its code and its saved game. Every other title stays exactly as it was typed, even with a space first.
 - Undo takes back each change, including a fresh start or a copy, for 1,000 steps or until a reload. A title that's typed in one go is one change. One draft is kept in the browser. All its tabs show that draft. A change in one ends Undo in the others, and their trials too unless it's only to the title.
 - The herder says all that's wrong with a draft, and names and rings the llamas concerned: nobody at the gate, no rope path to the cart, a rope that no longer reaches, or too many ropes for a limit. Such a draft can't be tried or shared.
 - A trial follows the usual rules, with no par, no hints and no win, and isn't saved, so a reload starts it again. "Want these loads" sets each wanted load to what the llama has, and changes nothing else. Leaving any other way changes nothing.
@@ -100,7 +101,7 @@ These are **proved** of the workshop.
 - Each fault that's found in a draft names just the llamas concerned, and a draft can be tried exactly when it has no fault.
 - A draft with no fault is called already loaded exactly when each llama starts with what it wants. Six llamas or fewer are never too tangled. That "no way" is true is only tested.
 - The code that a draft is written as, in a link or in the browser, reads back as exactly that draft. That a later version still reads it is only tested.
-- A made corral has the title, herd and ropes that were read from its link. All the proved rules of the game hold in it, even if the link was forged.
+- A made corral has the herd and ropes that were read from its link, and its title too, or "My corral" if that's only white space. All the proved rules of the game hold in it, even if the link was forged.
 - A made corral can be won in exactly its par, which is from 1 to 12. This is **checked on every call**: a par is only given after the solver's moves have been played, and have won. That no win is shorter is only tested.
 - Saving a made corral's game never writes over the stars, the draft, a game of the trail or the wild herd's. A trial's game is never saved. That winning a made corral earns no stars on the trail is only tested.
 
@@ -113,7 +114,7 @@ The proofs cover the rules, and not the page that calls them. So it's only teste
 - plays a trial as a trial, and opens the corral that a link or an address names;
 - goes back to the right step on Undo, after a correction too.
 
-Nothing proves that a call can't panic. Indexes, overflow, that the page makes no move after a win, that a title has 1 to 30 characters, and that a llama neither starts with nor wants more than its limit, are **checked at run time** wherever the compiler couldn't prove them.
+Nothing proves that a call can't panic. Indexes, overflow, that the page makes no move after a win, that a title has 1 to 30 characters, that none is shown blank, and that a llama neither starts with nor wants more than its limit, are **checked at run time** wherever the compiler couldn't prove them.
 
 ## What's only tested
 

@@ -6,7 +6,7 @@ import widgets/menus
 import ./destination { Destination }
 import ./drafting
 import ./judging
-import ./rules/draft { default_title }
+import ./rules/draft { default_title, longest_title }
 import ./session
 
 pub view DraftBar() {
@@ -25,22 +25,23 @@ pub view DraftBar() {
 }
 
 view TitleField() {
-  // A field that's been emptied stands for the default, and stays empty to be typed in.
-  var is_emptied = false
-  live title = drafting.draft.title
+  // A field that's been made blank stands for the default, and stays as it is to be typed in.
+  var blank: Text? = none
+  live title = drafting.draft.shown_title()
 
   <label>
     "Title"
     <input
       autocomplete="off"
       placeholder={default_title}
-      value={if @is_emptied and @title == default_title { "" } else { Text(@title) }}
+      value={if @blank is some(spaces) and @title == default_title { spaces } else { Text(@title) }}
       on.input={
-        @is_emptied = value.is_empty()
+        typed = value.first_chars(longest_title)
+        @blank = if typed.is_blank() { typed } else { none }
         drafting.type_title(value)
       }
       on.blur={
-        @is_emptied = false
+        @blank = none
         drafting.finish_title()
       }
     />

@@ -1,8 +1,11 @@
 import test_tabs { BrowserTab, css, wait }
 import ./making {
-  description, empty_workshop, enter_workshop, spot, start_afresh, workshop_with_copy,
+  copied_link, description, empty_workshop, enter_workshop, spot, start_afresh, workshop_with_copy,
 }
 import ./playing { give, open_muted, retie, shown }
+import ./rules/draft { Draft }
+import ./rules/link { code_of }
+import ./rules/trail { trail }
 
 with test_tabs
 
@@ -88,6 +91,28 @@ test "a title of three spaces counts as empty, and a space can still be typed fi
   expect tab.value("Title") == " Old friends"
   tab.reload()
   expect tab.value("Title") == " Old friends"
+}
+
+test "white space of any kind counts as empty, even if a letter after it didn't fit" {
+  tab = empty_workshop()
+  tab.type("Title", "Mine")
+  typed: Text = each("\u{a0}\u{3000}", " \u{200b}", " ".repeat(30) + "x")
+  tab.type("Title", typed)
+  expect tab.value("Title") == typed.first_chars(30)
+  tab.focus("Llamas")
+  expect tab.value("Title") == "My corral"
+}
+
+test "a draft that was saved with a blank title is shown as My corral, and keeps its link" {
+  set_time_limit(120s)
+  var draft = Draft.copy_of(trail[4])
+  draft.retitle("   ")
+  tab = open_muted("/")
+  tab.store(:local, "draft", "\"{code_of(draft)}\"")
+  enter_workshop(tab)
+  expect tab.value("Title") == "My corral"
+  expect_heading(tab, "My corral")
+  expect copied_link(tab) == "/?made={code_of(draft)}"
 }
 
 test "a letter that's typed in the menu finds its item, and isn't a shortcut" {

@@ -108,8 +108,9 @@ pub fn start_from(puzzle: Puzzle) {
 }
 
 pub fn type_title(typed: Str) {
+  title = typed.first_chars(longest_title)
   var changed = copy @draft
-  changed.retitle(if typed.is_empty() { default_title } else { typed.first_chars(longest_title) })
+  changed.retitle(if title.is_blank() { default_title } else { title })
   if changed == @draft { return }
   if @is_typing_title { return @saved_code.set(code_of(changed)) }
   make_change(changed, "The title is changed.")

@@ -12,7 +12,7 @@ pub live heading = match session.screen {
   :opening => Heading { caption: "A link", title: "One moment" }
   :damaged_link => Heading { caption: "A link", title: "Damaged link" }
   :workshop => Heading { caption: "Make a corral", title: "The workshop" }
-  :trial => Heading { caption: "Trying a draft", title: drafting.draft.title }
+  :trial => Heading { caption: "Trying a draft", title: drafting.draft.shown_title() }
 }
 
 // A made corral can have any title, even one from the trail, so its caption always shows.

@@ -2,7 +2,7 @@
 import ./corral { is_long_enough }
 import ./game { Game }
 import ./llama { Llama, Load, Spot }
-import ./puzzle { Puzzle }
+import ./puzzle { Puzzle, ShownTitle }
 import ./ropes { Post, Rope }
 
 pub const longest_title = 30
@@ -101,6 +101,12 @@ pub fn Draft.spot(self, post: Post) -> Spot? {
 
 pub fn Draft.is_free(self, spot: Spot) -> Bool {
   share_a_field(spot, @cart) and @post_at(spot) is none
+}
+
+// A draft or a link may have been saved with a blank title. It keeps that, since its game is saved
+// under its code.
+pub fn Draft.shown_title(self) -> ShownTitle {
+  if @title.is_blank() { default_title } else { @title }
 }
 
 pub fn Draft.retitle(edit self, title: Title) { @title = title }

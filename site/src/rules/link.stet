@@ -59,12 +59,11 @@ pub fn Made.new(draft: Draft, verdict: Verdict) -> Made? {
 }
 
 pub fn Made.puzzle(self) -> Puzzle {
-  claim result.title == @draft.title
-    and result.corral == @solution.corral
-    and result.par == @solution.par()
+  claim result.title == (if @draft.title.is_blank() { "My corral" } else { @draft.title })
+  claim result.corral == @solution.corral and result.par == @solution.par()
 
   par = @solution.par()
   advice =
     "A player made this one. I reckon that it can be done in {par.with_noun("move", "moves")}."
-  Puzzle { title: @draft.title, advice, par, corral: @solution.corral }
+  Puzzle { title: @draft.shown_title(), advice, par, corral: @solution.corral }
 }
