@@ -132,7 +132,8 @@ Several of these use rules/model.tests, a plain model of the game that calls non
 - **That the llamas in reach are those drawn nearest the gate,** on the trail and in 100 wild herds.
 - **That one corral never costs another its game or its stars.** Each game has its own key in the browser, and the tests damage one, and play at random in three corrals and at once in four tabs. Two wild herds, and two made corrals, are played at random side by side, to see that only a move takes the other's place. The scores share a key, and the tests put 16 kinds of value, and generated text, in one score's place.
 - **That the board can be read.** The sizes at 375 by 600 are measured in all 16 corrals. Their starting labels are compared with every place that a knot could be, in three windows, with the fonts of the machine that runs the tests. That labels can be read over ropes was only judged from pictures.
-- **That the workshop's controls can be reached.** They're measured in 24 windows from 560 by 300 up, at the browser's usual text size.
+- **That a game that can't be saved raises the notice.** It's proved that saving a game answers truly whether the browser took it. That the notice follows is tested by random steps while the storage fills and empties. Stet only shows it for a slot, so unsaved_notice.stet has one, "unsaved game", that's given whatever was refused.
+- **That the workshop's controls can be reached.** They're measured in 20 windows from 560 by 300 up, at the browser's usual text size.
 - **All that the page shows and does:** the sacks, ropes, stars and figures that are drawn, the herder's words, the playback of a cascade, dragging and touch, Undo, saving and what a screen reader is given. The tests run the code for sound, but nobody has listened to it.
 
 ## The files
