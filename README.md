@@ -136,6 +136,13 @@ Several of these use rules/model.tests, a plain model of the game that calls non
 - **That the workshop's controls can be reached.** They're measured in 20 windows from 560 by 300 up, at the browser's usual text size.
 - **All that the page shows and does:** the sacks, ropes, stars and figures that are drawn, the herder's words, the playback of a cascade, dragging and touch, Undo, saving and what a screen reader is given. The tests run the code for sound, but nobody has listened to it.
 
+## Known limits
+
+- Start afresh and then a reload loses the earlier draft, and nothing asks first.
+- Typing at the start of a title of 30 characters drops its end.
+- With text at 24 pixels in a window of 375 by 600, the workshop and a trial scroll sideways, and "Starts with" runs into "Wants".
+- At 360 pixels wide, the map's stars lie over the sketch of corral 16.
+
 ## The files
 
 | In site/src | What it has |
