@@ -1,13 +1,11 @@
 // Second thoughts about a rope, as a player meets them.
 import test_tabs { BrowserTab, css, role, wait }
 import ./making { copied_link, enter_workshop, start_afresh }
-import ./playing { drawn_loads, give, hint, open_muted, retie, shown, stars_on_map }
+import ./playing { drawn_loads, give, hint, moves, open_muted, retie, shown, stars_on_map }
 
 with test_tabs
 
 const no_charge = "Second thoughts? I won't charge you for the correction."
-
-fn moves(tab: BrowserTab) -> Text { shown(tab, ".moves strong") }
 
 test "a correction is free, the herder and a screen reader say so, and par still earns three stars" {
   tab = open_muted("/?corral=6")

@@ -1,6 +1,7 @@
 import test_tabs { BrowserTab, css, wait }
 import ./making {
-  copied_link, description, empty_workshop, enter_workshop, spot, start_afresh, workshop_with_copy,
+  copied_link, description, empty_workshop, enter_workshop, link_to, spot, start_afresh,
+  workshop_with_copy,
 }
 import ./playing { give, open_muted, retie, shown }
 import ./rules/draft { Draft }
@@ -112,7 +113,7 @@ test "a draft that was saved with a blank title is shown as My corral, and keeps
   enter_workshop(tab)
   expect tab.value("Title") == "My corral"
   expect_heading(tab, "My corral")
-  expect copied_link(tab) == "/?made={code_of(draft)}"
+  expect copied_link(tab) == link_to(draft)
 }
 
 test "a letter that's typed in the menu finds its item, and isn't a shortcut" {

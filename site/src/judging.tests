@@ -3,7 +3,7 @@ import ./making {
   copied_link, description, empty_workshop, enter_workshop, has_link, opinion, ringed, rope, set,
   spot, start_afresh, want, workshop_with_copy,
 }
-import ./playing { board_button, follow_hints, give, open_muted, retie, shown, stars_on_map }
+import ./playing { board_button, follow_hints, give, moves, open_muted, retie, shown, stars_on_map }
 
 with test_tabs
 
@@ -142,7 +142,7 @@ test "a made corral with a title from the trail touches no other game, and earns
   expect tab.is_visible(role(:img, "3 of 3 stars")) and stars_on_map(tab) == "0 of 48 stars"
   for address in ["/?corral=1", "/?wild=1"] {
     tab.visit(address)
-    expect shown(tab, ".moves strong") == "1 move"
+    expect moves(tab) == "1 move"
   }
 }
 

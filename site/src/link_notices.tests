@@ -1,12 +1,12 @@
 import test_tabs { BrowserTab, css, role, wait }
-import ./playing { board_button, follow_hints, give, hint, open_muted, retie, shown, stars_on_map }
+import ./making { link_to }
+import ./playing {
+  board_button, follow_hints, give, hint, moves_on_opening, open_muted, retie, shown, stars_on_map,
+}
 import ./rules/draft { Draft, Title }
-import ./rules/link { code_of }
 import ./rules/trail { trail }
 
 with test_tabs
-
-fn link_to(draft: Draft) -> Text { "/?made={code_of(draft)}" }
 
 fn copy_titled(number: Int, title: Title) -> Draft {
   var draft = Draft.copy_of(trail[number - 1])
@@ -18,12 +18,6 @@ fn opened(address: Str) -> BrowserTab {
   tab = open_muted(address)
   wait(1s)
   tab
-}
-
-fn moves_on_opening(tab: BrowserTab, address: Str) -> Text {
-  tab.visit(address)
-  wait(1s)
-  shown(tab, ".moves strong")
 }
 
 test "a link opens its corral, which is marked as made by a player and plays by the rules" {

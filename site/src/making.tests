@@ -1,6 +1,8 @@
 // Steps and readings that the workshop's page tests share.
 import test_tabs { BrowserTab, css, wait }
 import ./playing { open_muted, shown }
+import ./rules/draft { Draft }
+import ./rules/link { code_of }
 
 pub fn enter_workshop(tab: BrowserTab) {
   tab.click("Corrals")
@@ -47,6 +49,8 @@ pub fn set(tab: BrowserTab, name: Str, setting: Str, count: Int) {
 pub fn want(tab: BrowserTab, names: Str, loads: [Int]) {
   for at, name in names.words().list() { set(tab, name, "Wants", loads[at]) }
 }
+
+pub fn link_to(draft: Draft) -> Text { "/?made={code_of(draft)}" }
 
 // The address that "Copy link" gives, from its path onward.
 pub fn copied_link(tab: BrowserTab) -> Text {

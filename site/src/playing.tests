@@ -31,6 +31,17 @@ pub fn hold_key(tab: BrowserTab, target: Str, key: Str, repeats: Int) {
 
 pub fn shown(tab: BrowserTab, selector: Str) -> Text { tab.texts(css(selector)).join(" | ") }
 
+pub fn moves(tab: BrowserTab) -> Text { shown(tab, ".moves strong") }
+
+// A link's corral has to be judged first. Any other shows its game at once, and keeps to it.
+pub fn moves_on_opening(tab: BrowserTab, address: Str) -> Text {
+  tab.visit(address)
+  at_once = moves(tab)
+  wait(1s)
+  expect address.contains("made=") or moves(tab) == at_once
+  moves(tab)
+}
+
 // How many sacks are drawn on each llama's back.
 pub fn drawn_loads(tab: BrowserTab, names: Str) -> List<Int> {
   names.words().list().map(name => tab.count(css("[aria-label={name}] .figure .sack")))

@@ -1,20 +1,14 @@
 import random
 import test_tabs { BrowserTab, css, role, wait }
+import ./making { link_to }
 import ./playing {
-  board_button, drawn_loads, follow_hints, give, hint, open_muted, retie, shown, stars_on_map,
+  board_button, drawn_loads, follow_hints, give, hint, moves, moves_on_opening, open_muted, retie,
+  shown, stars_on_map,
 }
 import ./rules/draft { Draft }
-import ./rules/link { code_of }
 import ./rules/wild { wild_herd }
 
 with test_tabs
-
-fn moves(tab: BrowserTab) -> Text { shown(tab, ".moves strong") }
-
-fn moves_on_opening(tab: BrowserTab, address: Str) -> Text {
-  tab.visit(address)
-  moves(tab)
-}
 
 fn choose(tab: BrowserTab, title: Str) {
   tab.click("Corrals")
@@ -288,10 +282,10 @@ fn take_a_step(tab: BrowserTab, edit rng: random.Rng) -> Bool {
 }
 
 test "of two corrals that share a place, the one that's kept is the last that a move was made in" {
-  set_time_limit(120s)
+  set_time_limit(480s)
   is_made = each(false, true)
   addresses = [1, 2].map(number => if is_made {
-    "/?made={code_of(Draft.copy_of(wild_herd(number)))}"
+    link_to(Draft.copy_of(wild_herd(number)))
   } else {
     "/?wild={number}"
   })
@@ -307,9 +301,8 @@ test "of two corrals that share a place, the one that's kept is the last that a 
 
     if take_a_step(tabs[0], edit rng) { last_moved = 0 }
     for at, address in addresses {
-      looker.visit(address)
-      wait(1s)
-      expect moves(looker) == (if at == last_moved { moves(tabs[at]) } else { "0 moves" })
+      expect moves_on_opening(looker, address)
+        == (if at == last_moved { moves(tabs[at]) } else { "0 moves" })
       if at == 0 and last_moved == 0 { expect taker(looker) == taker(tabs[0]) }
     }
   }

@@ -1,10 +1,9 @@
 // The notice that a game couldn't be saved.
 import random
 import test_tabs { BrowserTab, css, wait }
-import ./making { enter_workshop, spot, start_afresh }
-import ./playing { give, open_muted, retie, shown }
+import ./making { enter_workshop, link_to, spot, start_afresh }
+import ./playing { give, moves, moves_on_opening, open_muted, retie, shown }
 import ./rules/draft { Draft }
-import ./rules/link { code_of }
 import ./rules/trail { trail }
 
 with test_tabs
@@ -12,8 +11,6 @@ with test_tabs
 fn has_notice(tab: BrowserTab) -> Bool {
   tab.is_visible("Your changes couldn't be saved on this device.")
 }
-
-fn moves(tab: BrowserTab) -> Text { shown(tab, ".moves strong") }
 
 test "a move that can't be saved raises the notice, which once dismissed stays away until a reload" {
   tab = open_muted("/?corral=15")
@@ -32,12 +29,6 @@ test "a move that can't be saved raises the notice, which once dismissed stays a
   expect has_notice(tab)
 }
 
-fn moves_on_opening(tab: BrowserTab, address: Str) -> Text {
-  tab.visit(address)
-  wait(1s)
-  moves(tab)
-}
-
 // The knot is at the cart or at Dolly, in corral 5 or a copy of it.
 fn move_piscos_rope(tab: BrowserTab) {
   if tab.is_visible("Knot at Dolly, from Pisco") {
@@ -49,7 +40,7 @@ fn move_piscos_rope(tab: BrowserTab) {
 
 test "whatever the step, the notice comes just when a game would be lost, until it's dismissed" {
   set_time_limit(120s)
-  address: Text = each("/?corral=5", "/?made={code_of(Draft.copy_of(trail[4]))}")
+  address: Text = each("/?corral=5", link_to(Draft.copy_of(trail[4])))
   var rng = random.new(each(0..2))
   (tab, looker) = (open_muted(address), open_muted("/"))
   for _ in 0..8 {
