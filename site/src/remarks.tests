@@ -5,7 +5,7 @@ import ./rules/playthrough { Progress, resume }
 import ./rules/solver { search, shortest_route }
 import ./rules/wild { HerdNumber, wild_herd }
 
-fn can_make_par(progress: Progress, par: Int) -> Bool {
+fn solver_finds_par(progress: Progress, par: Int) -> Bool {
   shortest_route(progress.played.game, par - progress.played.game.moves) is not none
 }
 
@@ -21,15 +21,15 @@ test "while a correction can reach par, a hint says nothing but a way to it" (nu
       if astray.rope != right.rope or astray.from != right.from or astray == right { continue }
       var progress = resume(start, route[..at] + [:retie(astray)]), corrected = copy progress
       expect corrected.retie(Retying { ..right, from: astray.to }) == :corrected
-      expect can_make_par(corrected, par)
+      expect solver_finds_par(corrected, par)
 
       hint = hint_for(progress.played, copy progress.history, par)
       words = Remark.hint(hint).words("", progress.played.game.corral)
-      if can_make_par(progress, par) {
+      if solver_finds_par(progress, par) {
         expect words.starts_with("I'd ") and words.count(".") == 1
       } else {
         expect words == "For par, Undo 1 move, and ask me again."
-        expect progress.undo() and can_make_par(progress, par)
+        expect progress.undo() and solver_finds_par(progress, par)
       }
     }
   }

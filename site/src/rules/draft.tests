@@ -1,5 +1,5 @@
 import random
-import ./drafts { any_draft, any_post }
+import ./samples { any_draft, any_post }
 import ./trail { trail }
 import ./wild { HerdNumber, wild_herd }
 

@@ -1,6 +1,6 @@
 import random
-import ./drafts { any_draft }
 import ./llama { Spot }
+import ./samples { any_draft }
 import ./trail { trail }
 
 const sound = Faults {

@@ -1,4 +1,5 @@
 import random
+import ./comparing { expect_to_match }
 import ./model { Model, number_of }
 import ./samples { any_corral, fork }
 
@@ -29,7 +30,7 @@ expect [5, 6, 8, 9].map(moves => stars(moves, 5)) == [3, 2, 2, 1]
 type Step = sacks(llama: u8, count: Few) | retie(rope: u8, moves_one: Bool, to: u8)
 type Few = Int where 1 <= it <= 4
 
-fn expect_to_match_model(corral: Corral, steps: [Step]) {
+fn play_beside_model(corral: Corral, steps: [Step]) {
   var game = Game(corral), plain = Model(corral)
   at_gate = List.filled_by(corral.herd.size, at => at).filter(at => corral.herd[at].is_at_gate())
   for step in steps {
@@ -50,14 +51,13 @@ fn expect_to_match_model(corral: Corral, steps: [Step]) {
       }
     }
 
-    expect game.sacks.loads + [game.sacks.returned] == plain.piles
-    expect Model(game.corral).ropes == plain.ropes
-    expect game.is_won() == plain.is_won(corral)
+    expect game.corral.herd == corral.herd
+    expect_to_match(game, plain)
   }
 }
 
 test "any run of moves leaves the sacks where a plain model does" (steps: List<Step>) {
-  expect_to_match_model(fork(has: [2, 1, 1, 2]), steps)
+  play_beside_model(fork(has: [2, 1, 1, 2]), steps)
 }
 
 test "a long game in any corral goes as it does in a plain model" (seed: u32) {
@@ -72,5 +72,5 @@ test "a long game in any corral goes as it does in a plain model" (seed: u32) {
     }
   }
 
-  expect_to_match_model(corral, steps)
+  play_beside_model(corral, steps)
 }

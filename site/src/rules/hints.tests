@@ -21,7 +21,7 @@ fn any_move(game: Game, edit rng: Rng) -> Move {
   :add_sack(rng.below(game.corral.herd.count(llama => llama.is_at_gate())))
 }
 
-fn can_make_par(game: Game, par: Int) -> Bool {
+fn model_finds_par(game: Game, par: Int) -> Bool {
   plain = Model { ..Model(game.corral), piles: game.sacks.loads + [game.sacks.returned] }
   plain.fewest_moves(game.corral, par - game.moves) is not none
 }
@@ -39,13 +39,13 @@ test "a hint keeps par in reach, or takes back just enough" (number: HerdNumber,
   match hint_for(played, history, puzzle.par) {
     :play(move) => play(edit played, move)
     :take_back(moves) => for _ in 0..moves {
-      expect not can_make_par(played.game, puzzle.par)
+      expect not model_finds_par(played.game, puzzle.par)
       expect history.undo(edit played)
     }
     :start_over => panic("every move can still be undone")
   }
 
-  expect can_make_par(played.game, puzzle.par)
+  expect model_finds_par(played.game, puzzle.par)
 }
 
 // The page's history has 1,000 steps. Here, par is lost at the second sack.

@@ -1,6 +1,5 @@
 import random
-import ./drafts { any_draft }
-import ./samples { between, to_cart }
+import ./samples { any_draft, between, to_cart }
 import ./trail { trail }
 import ./verdict { judge }
 

@@ -1,4 +1,5 @@
 import random
+import ./comparing { expect_to_be_at }
 import ./model { Model, number_of, with_retying_counted }
 import ./samples { any_corral }
 import ./ropes { Post }
@@ -28,11 +29,9 @@ test "a game comes back as a plain model played it, and so does each step before
 
   if played.game.is_won() { steps.truncate(1) }
   var resumed = resume(corral, played.moves)
-  for count, plain in reverse steps {
-    game = copy resumed.played.game
-    expect game.moves == count and Model(game.corral).ropes == plain.ropes
-    expect game.sacks.loads + [game.sacks.returned] == plain.piles
-    expect resumed.undo() == (count > 0)
+  for count in reverse 1..=steps.size {
+    expect_to_be_at(resumed.played.game, steps[..count])
+    expect resumed.undo() == (count > 1)
   }
 }
 
@@ -61,12 +60,6 @@ test "Undo goes back through the last 1,000 moves of a long game" {
   expect resumed.played.game.moves == 1200
   while resumed.undo() {}
   expect resumed.played.game.moves == 200
-}
-
-fn expect_to_be_at(played: Playthrough, steps: [Model]) {
-  (game, plain) = (played.game, steps[steps.size - 1])
-  expect game.moves == steps.size - 1 and Model(game.corral).ropes == plain.ropes
-  expect game.sacks.loads + [game.sacks.returned] == plain.piles
 }
 
 test "corrections are counted and undone as in a plain model" (seed: u32, is_trial: Bool) {
@@ -114,11 +107,11 @@ test "corrections are counted and undone as in a plain model" (seed: u32, is_tri
       }
     }
 
-    expect_to_be_at(progress.played, steps)
+    expect_to_be_at(progress.played.game, steps)
   }
 
   for count in reverse 1..=steps.size {
-    expect_to_be_at(progress.played, steps[..count])
+    expect_to_be_at(progress.played.game, steps[..count])
     expect progress.undo() == (count > 1)
   }
 }
