@@ -62,6 +62,12 @@ pub fn copied_link(tab: BrowserTab) -> Text {
   "/?{query}"
 }
 
+pub fn open_link(tab: BrowserTab) {
+  wait(1s)
+  tab.click("Open link")
+  wait(1s)
+}
+
 pub fn has_link(tab: BrowserTab) -> Bool {
   wait(1s)
   expect tab.is_enabled("Copy link") == (tab.count(css(`a[href*="made="]`)) == 1)
@@ -73,6 +79,8 @@ pub fn opinion(tab: BrowserTab) -> Text {
   wait(1s)
   shown(tab, ".opinion")
 }
+
+pub fn has_par(tab: BrowserTab, par: Int) -> Bool { opinion(tab).starts_with("Par is {par}.") }
 
 pub fn ringed(tab: BrowserTab, names: Str) -> List<Text> {
   all = names.words().list().map(name => Text(name))
