@@ -54,6 +54,12 @@ test "pressing a llama that's out of reach costs nothing, and the herder says wh
   expect shown(tab, ".moves") == "0 moves · par 3"
 }
 
+test "with two llamas at the gate, the herder names both" {
+  tab = open_muted("/?corral=4")
+  give(tab, "Suri")
+  expect shown(tab, ".remark") == "I can't reach Suri from the gate, only Quinoa and Rocco."
+}
+
 test "a press too many can't spoil a herd that's ready" {
   tab = open_muted("/")
   give(tab, "Dolly Dolly Dolly Dolly")

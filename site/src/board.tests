@@ -1,6 +1,6 @@
 import test_tabs { BrowserTab, css, wait }
 import ./curve { Curve }
-import ./playing { board_button, give, hold_key, open_muted, retie, shown }
+import ./playing { board_button, give, hold_key, moves, open_muted, retie, shown }
 import ./rules/corral { possible_ropes }
 import ./rules/trail { trail }
 
@@ -82,6 +82,17 @@ test "the herder explains each kind of refusal" {
   tab.visit("/?corral=16")
   retie(tab, "Luna, from Kuzco", "Tito")
   expect shown(tab, ".remark") == "With a limit of 1, Tito could never shrug a sack along 3 ropes."
+}
+
+test "the herder says when nobody can take a knot, and then why" {
+  tab = open_muted("/?corral=1")
+  tab.click("Knot at Paco, from Dolly")
+  expect shown(tab, ".remark")
+    == "Nobody can take this end just now. Try someone, and I'll tell you why."
+  tab.click("The cart")
+  expect shown(tab, ".remark")
+    == "That rope won't stretch so far. It only reaches the neighbors of its other end."
+  expect moves(tab) == "0 moves"
 }
 
 fn screen_after_holding(key: Str, button: Int, has_knot: Bool, repeats: Int) -> Text {

@@ -50,6 +50,18 @@ test "a rope that goes back where it was is no move at all" {
   expect moves(tab) == "0 moves" and drawn_loads(tab, "Dolly Pisco Yapa") == [2, 0, 0]
 }
 
+test "a rope can be put back after a visit to the workshop" {
+  tab = open_muted("/?corral=5")
+  give(tab, "Dolly")
+  retie(tab, "the cart, from Pisco", "Dolly")
+  enter_workshop(tab)
+  tab.back()
+  retie(tab, "Dolly, from Pisco", "The cart")
+  expect moves(tab) == "1 move"
+  expect shown(tab, ".news")
+    == "No charge for the correction. The rope is back where it was. Now at 1 move."
+}
+
 test "a sack or another rope in between makes an ordinary move, unless it's undone" {
   tab = open_muted("/?corral=6")
   retie(tab, "Inti, from Mote", "The cart")

@@ -133,6 +133,19 @@ test "a saved game that's illegal or can't be read is dropped, and no other is" 
   expect moves_on_opening(tab, "/?corral=1") == "2 moves"
 }
 
+test "a saved game that names the wrong owner isn't opened, and one that names none keeps no place" {
+  tab = open_muted("/")
+  tab.store(:local, "game/The last straw", `{"wild_herd":1,"moves":[{"add_sack":0}]}`)
+  expect moves_on_opening(tab, "/?corral=1") == "0 moves"
+
+  tab.store(:local, "wild game", `{"moves":[{"add_sack":0}]}`)
+  expect moves_on_opening(tab, "/?wild=1") == "0 moves"
+  give(tab, "Fuego Fuego")
+  tab.store(:local, "wild game", `{"moves":[]}`)
+  tab.click("Undo")
+  expect moves_on_opening(tab, "/?wild=1") == "1 move"
+}
+
 test "with several tabs open, the latest change to each corral is kept" {
   (one, other) = (open_muted("/?corral=5"), open_muted("/?corral=5"))
   (idle, elsewhere) = (open_muted("/?corral=5"), open_muted("/?corral=1"))

@@ -1,5 +1,5 @@
 import test_tabs { css, open_blank_tab, open_tab, role, wait }
-import ./playing { drawn_loads, follow_hints, give, open_muted, shown }
+import ./playing { drawn_loads, follow_hints, give, moves, open_muted, shown }
 
 with test_tabs
 
@@ -81,4 +81,22 @@ test "the page makes the same herd 4242 as wild.tests pins" {
     "Has 2, wants 2, limit 2. Roped to the cart, Rumi and Bolt.",
     "Has 1, wants 3, limit 3. Roped to the cart, Sami and Puka.",
   ]
+}
+
+test "a wild herd's address comes before a corral's, unless there's no such herd" {
+  (address, caption) = each(
+    ("/?wild=0", "Corral 1 of 16"),
+    ("/?wild=100000", "Corral 1 of 16"),
+    ("/?wild=0&corral=5", "Corral 5 of 16"),
+    ("/?corral=5&wild=2", "Wild herd 2"),
+  )
+  expect shown(open_muted(address), "hgroup p") == caption
+}
+
+test "the last wild herd leads to the first" {
+  tab = open_muted("/?wild=99999")
+  expect shown(tab, "h2, .moves") == "Illa's gang | 0 moves · par 5"
+  follow_hints(tab)
+  tab.click("A wild herd")
+  expect shown(tab, "hgroup p") == "Wild herd 1" and moves(tab) == "0 moves"
 }

@@ -1,5 +1,5 @@
 import test_tabs { BrowserTab, css, open_blank_tab, role }
-import ./playing { follow_hints, give, open_muted, retie, shown, stars_on_map }
+import ./playing { follow_hints, give, moves, open_muted, retie, shown, stars_on_map }
 
 with test_tabs
 
@@ -43,6 +43,20 @@ test "the map keeps the best result, whatever comes after it" {
   win_the_long_way(tab)
   tab.click("Corrals")
   expect stars_at(tab, 2) == 3
+}
+
+test "a win that's four moves over par earns one star" {
+  tab = open_muted("/?corral=2")
+  for _ in 0..2 {
+    retie(tab, "Pisco, from the cart", "Mango")
+    give(tab, "Inca")
+    retie(tab, "Mango, from the cart", "Pisco")
+    give(tab, "Inca")
+  }
+
+  expect moves(tab) == "8 moves" and tab.is_visible(role(:img, "1 of 3 stars"))
+  expect shown(tab, ".verdict") == "It can be done in 4 moves."
+  expect stars_on_map(tab) == "1 of 48 stars"
 }
 
 test "what's saved is the number of moves that each win took" {

@@ -1,8 +1,8 @@
 import test_tabs { BrowserTab, wait }
 import ./making {
-  description, enter_workshop, opinion, rope, set, start_afresh, want, workshop_with_copy,
+  description, enter_workshop, has_par, opinion, rope, set, start_afresh, want, workshop_with_copy,
 }
-import ./playing { board_button, give, open_muted, retie, shown, stars_on_map }
+import ./playing { board_button, give, moves, open_muted, retie, shown, stars_on_map }
 
 with test_tabs
 
@@ -39,6 +39,16 @@ test "the loads of a trial can be wanted, which changes nothing else" {
 
   tab.back()
   expect shown(tab, ".moves") == "1 move · par 3"
+}
+
+test "wanting the loads that they want already is no change" {
+  tab = workshop_with_copy(1)
+  tab.click("Try it")
+  give(tab, "Dolly Dolly Dolly")
+  tab.click("Want these loads")
+  expect shown(tab, ".news") == "They want these loads already." and has_par(tab, 3)
+  tab.click("Undo")
+  expect not tab.is_visible("Dolly") and tab.is_disabled("Undo")
 }
 
 test "a trial has no par, no hint and no win, even when it's already loaded" {
@@ -102,4 +112,18 @@ test "a trial ends if another tab changes its corral" {
   give(tab, "Dolly")
   set(open_muted("/?corral=1&workshop=draft"), "Yapa", "Limit", 1)
   expect shown(tab, "h2") == "The workshop" and wants(tab) == ["wants 1", "wants 1", "wants 1"]
+}
+
+test "a trial goes on if another tab only changes its title" {
+  tab = workshop_with_copy(5)
+  tab.click("Try it")
+  give(tab, "Dolly")
+  other = open_muted("/?corral=1&workshop=draft")
+  for (typed, heading) in [("Old friends", "Old friends"), ("  ", "My corral")] {
+    other.type("Title", typed)
+    expect shown(tab, "h2") == heading and moves(tab) == "1 move"
+  }
+
+  tab.click("Back to the draft")
+  expect shown(tab, "h2") == "The workshop" and tab.is_disabled("Undo")
 }

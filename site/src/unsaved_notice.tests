@@ -1,6 +1,6 @@
 // The notice that a game couldn't be saved.
 import random
-import test_tabs { BrowserTab, css, wait }
+import test_tabs { BrowserTab, css, open_tab }
 import ./making { enter_workshop, link_to, spot, start_afresh }
 import ./playing { give, moves, moves_on_opening, open_muted, retie, shown }
 import ./rules/draft { Draft }
@@ -147,5 +147,39 @@ test "once it's dismissed, another corral's game doesn't bring it back" {
   tab.click("Corrals")
   tab.click(css(".stop", showing: "The last straw"))
   give(tab, "Dolly")
+  expect moves(tab) == "1 move" and not has_notice(tab)
+}
+
+test "a notice that goes by itself comes back with the next game that can't be saved" {
+  tab = open_muted("/?corral=15")
+  for is_full in [true, false, true] {
+    tab.set_storage_full(is_full)
+    give(tab, "Bruno")
+    expect has_notice(tab) == is_full
+  }
+
+  tab.reload()
+  expect moves(tab) == "2 moves"
+}
+
+test "a game doesn't bring back a notice that Mute raised" {
+  tab = open_tab("/?corral=15")
+  tab.set_storage_full(true)
+  tab.click("Mute")
+  expect has_notice(tab)
+  tab.click("Dismiss")
+  give(tab, "Bruno")
+  expect moves(tab) == "1 move" and not has_notice(tab)
+}
+
+test "a game doesn't bring back a notice that stars raised" {
+  tab = open_muted("/?corral=1")
+  give(tab, "Dolly Dolly")
+  tab.set_storage_full(true)
+  give(tab, "Dolly")
+  expect has_notice(tab)
+  tab.click("Dismiss")
+  tab.click("Next corral")
+  give(tab, "Inca")
   expect moves(tab) == "1 move" and not has_notice(tab)
 }

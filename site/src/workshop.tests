@@ -1,5 +1,8 @@
 import test_tabs { css }
-import ./making { description, empty_workshop, enter_workshop, opinion, ringed, rope, set, spot }
+import ./making {
+  description, empty_workshop, enter_workshop, has_par, opinion, ringed, rope, set, spot,
+  workshop_with_copy,
+}
 import ./playing { give, open_muted, shown }
 
 with test_tabs
@@ -50,6 +53,16 @@ test "the herder rings whoever the cart has left behind, and a llama takes its r
   expect opinion(tab)
     == "There's nobody at the gate. Inca has a rope that no longer reaches the cart."
   expect tab.count(css(".rope")) == 2 and description(tab, "Paco").contains("Roped to Inca.")
+}
+
+test "a press with the wrong tool is answered, and is no change" {
+  tab = workshop_with_copy(5)
+  tab.click("The cart")
+  expect shown(tab, ".reply") == "To move the cart, choose Cart first."
+  tab.click("Ropes")
+  tab.click(spot(5, 2))
+  expect shown(tab, ".reply") == "There's nobody there to tie a rope to."
+  expect shown(tab, ".news") == "Change 1. The draft is a copy of A new knot." and has_par(tab, 3)
 }
 
 test "Undo takes back each change, and the draft is kept as it's left" {
