@@ -3,7 +3,7 @@
 import worker
 import ./rules/corral { Corral }
 import ./rules/hints { Hint, hint_for }
-import ./rules/playthrough { Progress }
+import ./rules/progress { Progress }
 import ./rules/verdict { Verdict, judge }
 
 pub fn verdict(corral: Corral) -> Verdict {
@@ -11,7 +11,5 @@ pub fn verdict(corral: Corral) -> Verdict {
 }
 
 pub fn hint(progress: Progress, par: Int) -> Hint {
-  (played, history) = (progress.played, progress.history)
-  await worker.run(() => hint_for(played, copy history, par))
-    else hint_for(played, copy history, par)
+  await worker.run(() => hint_for(copy progress, par)) else hint_for(copy progress, par)
 }

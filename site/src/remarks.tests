@@ -1,7 +1,7 @@
 import ./rules/corral { Retying }
 import ./rules/hints { hint_for }
 import ./rules/layouts { Layouts }
-import ./rules/playthrough { Progress, resume }
+import ./rules/progress { Progress, resume }
 import ./rules/solver { search, shortest_route }
 import ./rules/wild { HerdNumber, wild_herd }
 
@@ -23,7 +23,7 @@ test "while a correction can reach par, a hint says nothing but a way to it" (nu
       expect corrected.retie(Retying { ..right, from: astray.to }) == :corrected
       expect solver_finds_par(corrected, par)
 
-      hint = hint_for(progress.played, copy progress.history, par)
+      hint = hint_for(copy progress, par)
       words = Remark.hint(hint).words("", progress.played.game.corral)
       if solver_finds_par(progress, par) {
         expect words.starts_with("I'd ") and words.count(".") == 1

@@ -1,7 +1,6 @@
 // The game that's being played, and everything that a player can do to it.
 import router
 import storage
-import extra/undo
 import ./aside
 import ./beats { beats_of }
 import ./destination { Destination, corral_numbered, wild_numbered }
@@ -12,7 +11,7 @@ import ./rules/corral { Retying }
 import ./rules/faults { corral_of }
 import ./rules/hints { hint_for }
 import ./rules/link { Made, read_code }
-import ./rules/playthrough { Playthrough, Progress, resume }
+import ./rules/progress { Progress, resume }
 import ./rules/ropes { Knot, Post }
 import ./rules/scores { Scores, read_scores }
 import ./saved_games
@@ -40,7 +39,7 @@ pub live puzzle = @open_at.puzzle()
 var progress = reopened()
 pub live attempt = @progress.played.game
 pub live start = @progress.played.start
-pub live can_undo = @progress.history.can_undo()
+pub live can_undo = @progress.can_undo()
 
 pub live advice: Text = if @attempt.is_trial {
   "Play by the usual rules. When you like what they're carrying, choose “Want these loads”."
@@ -101,7 +100,7 @@ task follow_address {
   if wanted == @open_at and asked == @screen { return }
   @open_at = wanted
   @progress = if asked == :trial and drafting.corral is some(tried) {
-    Progress { played: Playthrough(tried, is_trial: true), history: undo.History.new() }
+    Progress(tried, is_trial: true)
   } else {
     reopened()
   }
@@ -133,10 +132,7 @@ fn show(next: Screen) {
 }
 
 pub fn start_over() {
-  if @attempt.moves == 0 { return }
-  @progress.history.record(
-    replace(edit @progress.played, Playthrough(@start, is_trial: @attempt.is_trial))
-  )
+  if not @progress.start_over() { return }
   clear_the_air()
   finish_going_back("Started over.")
 }
@@ -196,15 +192,14 @@ pub fn press(post: Post) {
 
 fn add_sack(llama: Size) {
   if @attempt.is_won() { return }
-  before = copy @progress.played
-  waves = @progress.played.add_sack(llama) else {
+  before = copy @attempt.sacks
+  waves = @progress.add_sack(llama) else {
     @remark = :out_of_reach(llama)
     return
   }
 
   @remark = :advice
-  playback.play(beats_of(@attempt.corral, before.game.sacks, llama, waves))
-  @progress.history.record(before)
+  playback.play(beats_of(@attempt.corral, before, llama, waves))
   finish_move(cascade_report(@attempt.corral, llama, waves))
   if @attempt.is_won() and @open_at is :corral(_) { save_score() }
 }
@@ -227,8 +222,7 @@ pub fn put_back() {
 
 pub fn can_tie_to(post: Post) -> Bool {
   knot = @held else return false
-  var trial = copy @attempt.corral
-  trial.retie(Retying { rope: knot.rope, from: knot.post, to: post }) is none
+  @attempt.corral.refusal_of(Retying { rope: knot.rope, from: knot.post, to: post }) is none
 }
 
 pub fn tie_to(post: Post) {
@@ -243,7 +237,7 @@ pub fn tie_to(post: Post) {
   }
 
   clear_the_air()
-  if outcome is :canceled {
+  if outcome is :rope_put_back {
     save_unless_displaced()
     return announce_correction("The rope is back where it was.")
   }
@@ -270,7 +264,7 @@ pub action ask_for_hint() {
   hint = if @open_at is :made(_) {
     await aside.hint(copy @progress, @puzzle.par)
   } else {
-    hint_for(@progress.played, copy @progress.history, @puzzle.par)
+    hint_for(copy @progress, @puzzle.par)
   }
 
   if @remark is :thinking { @remark = :hint(hint) }

@@ -115,6 +115,15 @@ pub fn Corral.retie(edit self, retying: Retying) -> Refusal? {
   fault
 }
 
+// Why the retying would be refused, if it would be.
+pub fn Corral.refusal_of(self, retying: Retying) -> Refusal? {
+  claim (result is none) == @allows(retying)
+  claim if result is some(refusal) { @has_reason(retying, refusal) }
+
+  tied = retied(@ropes, retying) else return :no_such_knot
+  first_fault(@cart, @herd, tied)
+}
+
 // The ropes as they would be after a retying, whether or not it's allowed.
 pub fn retied(ropes: [Rope], retying: Retying) -> List<Rope>? {
   claim (result is not none)

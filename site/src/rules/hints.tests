@@ -2,15 +2,10 @@ import random { Rng }
 import ./game { Game }
 import ./layouts { Layouts }
 import ./model { Model }
+import ./playthrough { Playthrough }
+import ./progress { resume }
 import ./trail { trail }
 import ./wild { HerdNumber, wild_herd }
-
-fn play(edit played: Playthrough, move: Move) {
-  match move {
-    :add_sack(llama) => expect played.add_sack(llama) is not none
-    :retie(retying) => expect played.retie(retying) is none
-  }
-}
 
 fn any_move(game: Game, edit rng: Rng) -> Move {
   var layouts = Layouts(game.corral)
@@ -29,36 +24,33 @@ fn model_finds_par(game: Game, par: Int) -> Bool {
 test "a hint keeps par in reach, or takes back just enough" (number: HerdNumber, seed: u32) {
   puzzle = wild_herd(number)
   var rng = random.new(seed), played = Playthrough(puzzle.corral)
-  var history = undo.History<Playthrough>.new()
   for _ in 0..rng.below(8) {
-    history.record(played)
-    play(edit played, any_move(played.game, edit rng))
+    expect played.play(any_move(played.game, edit rng))
     if played.game.is_won() { return }
   }
 
-  match hint_for(played, history, puzzle.par) {
-    :play(move) => play(edit played, move)
-    :take_back(moves) => for _ in 0..moves {
-      expect not model_finds_par(played.game, puzzle.par)
-      expect history.undo(edit played)
+  var progress = resume(puzzle.corral, played.moves)
+  match hint_for(progress, puzzle.par) {
+    :play(move) => expect played.play(move) and model_finds_par(played.game, puzzle.par)
+    :take_back(moves) => {
+      for _ in 0..moves {
+        expect not model_finds_par(progress.played.game, puzzle.par)
+        expect progress.undo()
+      }
+
+      expect model_finds_par(progress.played.game, puzzle.par)
     }
     :start_over => panic("every move can still be undone")
   }
-
-  expect model_finds_par(played.game, puzzle.par)
 }
 
-// The page's history has 1,000 steps. Here, par is lost at the second sack.
+// Undo has 1,000 steps. Here, par is lost at the second sack.
 test "when par is further back than Undo goes, a hint says to start over" {
   puzzle = trail[4]
-  var played = Playthrough(puzzle.corral)
-  var history = undo.History<Playthrough>.new(max_steps: 3)
-  for _ in 0..4 {
-    history.change(edit played, it => play(edit it, :add_sack(0)))
-  }
+  var progress = Progress(puzzle.corral)
+  for _ in 0..1001 { expect progress.add_sack(0) is not none }
+  expect hint_for(progress, puzzle.par) == :take_back(1000)
 
-  expect hint_for(played, history, puzzle.par) == :take_back(3)
-
-  history.change(edit played, it => play(edit it, :add_sack(0)))
-  expect hint_for(played, history, puzzle.par) == :start_over
+  expect progress.add_sack(0) is not none
+  expect hint_for(progress, puzzle.par) == :start_over
 }

@@ -48,7 +48,7 @@ test "a game with one move that isn't legal is dropped whole" {
   )
   moves.insert(each(0..=2), illegal)
   resumed = resume(trail[4].corral, moves)
-  expect resumed.played.game == Game(trail[4].corral) and not resumed.history.can_undo()
+  expect resumed.played.game == Game(trail[4].corral) and not resumed.can_undo()
 }
 
 test "a game that's won, or goes on past a win, is dropped" {
@@ -65,11 +65,7 @@ test "Undo goes back through the last 1,000 moves of a long game" {
 test "corrections are counted and undone as in a plain model" (seed: u32, is_trial: Bool) {
   var rng = random.new(seed), rope = 0
   corral = any_corral(edit rng, 9)
-  var progress = Progress {
-    played: Playthrough(corral, is_trial: is_trial),
-    history: undo.History.new(),
-  }
-
+  var progress = Progress(corral, is_trial: is_trial)
   var steps: List<Model> = [Model(corral)]
   for _ in 0..300 {
     if progress.played.game.is_won() { break }
@@ -79,7 +75,7 @@ test "corrections are counted and undone as in a plain model" (seed: u32, is_tri
       0 => if progress.undo() { _ = steps.pop() }
       1 => if not is_trial { progress = resume(corral, before.played.moves) }
       2 | 3 => if plain.with_sack(corral, target) is some(next) {
-        progress.history.change(edit progress.played, it => { _ = it.add_sack(target) })
+        expect progress.add_sack(target) is not none
         steps.push(next)
       }
       // Most retyings are refused, so it keeps to one rope for a while.
@@ -94,13 +90,14 @@ test "corrections are counted and undone as in a plain model" (seed: u32, is_tri
             is some(next) {
           size_before = steps.size
           steps = with_retying_counted(steps, next)
-          expect outcome == [Outcome.canceled, :corrected, :charged][steps.size - size_before + 1]
+          expect outcome
+            == [Outcome.rope_put_back, :corrected, :charged][steps.size - size_before + 1]
         } else {
           expect outcome is :refused(reason) and uncorrected.retie(retying) == reason
           expect progress == before
         }
 
-        if outcome is :canceled {
+        if outcome is :rope_put_back {
           var undone = before
           expect undone.undo() and progress.played == undone.played
         }
@@ -128,7 +125,7 @@ test "a move that's further back than Undo goes can be corrected, and then undon
   while progress.undo() {}
   expect progress.played.game.moves == 1
   if each(false, true) {
-    expect progress.retie(first_rope(pisco, yapa)) == :canceled
+    expect progress.retie(first_rope(pisco, yapa)) == :rope_put_back
   } else {
     expect progress.retie(first_rope(pisco, :cart)) == :corrected and progress.undo()
   }
