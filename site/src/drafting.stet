@@ -1,5 +1,4 @@
 // The draft in the workshop, and everything that its maker can do to it.
-import storage
 import extra/undo
 import ./draft_words { loads_of, name_in, place_of }
 import ./remarks { listed }
@@ -10,11 +9,9 @@ import ./rules/link { code_of, read_code }
 import ./rules/llama { Load, Spot }
 import ./rules/puzzle { Puzzle }
 import ./rules/ropes { Post }
+import ./slots
 
-// Undo would otherwise erase what was done in the other tab.
-live saved_code = storage.slot("draft", "", on.outside_change: forget_steps())
-pub live draft = read_code(@saved_code.value) else Draft.empty(:one_spot)
-pub live is_unsaved = @saved_code.has_failed
+pub live draft = read_code(slots.draft_code.value) else Draft.empty(:one_spot)
 pub live faults = faults_of(@draft)
 pub live corral = corral_of(@draft)
 
@@ -49,7 +46,10 @@ pub var reply = ""
 // What the latest step did, which is only for screen readers.
 pub var news = ""
 
-fn forget_steps() {
+// Undo would otherwise erase what was done in the other tab.
+task forget_steps {
+  restart on slots.outside_draft_changes
+
   @history.clear()
   @change_count = 0
   let_go()
@@ -80,7 +80,7 @@ fn make_change(changed: Draft, report: Str) {
   @is_typing_title = false
   @history.record(@draft)
   @change_count += 1
-  @saved_code.set(code_of(changed))
+  slots.draft_code.set(code_of(changed))
 
   // A screen reader only speaks when the text changes, so the number tells two like changes apart.
   @news = "Change {@change_count}. {report}"
@@ -90,7 +90,7 @@ pub fn undo_change() {
   var earlier = copy @draft
   if not @history.undo(edit earlier) { return }
   let_go()
-  @saved_code.set(code_of(earlier))
+  slots.draft_code.set(code_of(earlier))
   @news = "Change {@change_count} is undone."
   @change_count -= 1
 }
@@ -112,7 +112,7 @@ pub fn type_title(typed: Str) {
   var changed = copy @draft
   changed.retitle(if title.is_blank() { default_title } else { title })
   if changed == @draft { return }
-  if @is_typing_title { return @saved_code.set(code_of(changed)) }
+  if @is_typing_title { return slots.draft_code.set(code_of(changed)) }
   make_change(changed, "The title is changed.")
   @is_typing_title = true
 }

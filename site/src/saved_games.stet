@@ -50,8 +50,10 @@ pub fn is_displaced(destination: Destination) -> Bool {
   (saved.wild_herd is not none or saved.made is not none) and not saved.is_for(destination)
 }
 
-// A refusal has the key and the text, which together are at least as much as there was no room for.
-pub type Keeping = saved | refused(Text) | only_a_trial
+// What's written to the browser's storage. With no text, the key is removed.
+pub data Entry { key: Text, text: Text? }
+
+pub type Keeping = saved | refused(Entry) | only_a_trial
 
 pub fn keep(destination: Destination, played: Playthrough) -> Keeping {
   // A made corral never writes over a game of the trail or the wild herd's, or the stars.
@@ -81,5 +83,5 @@ pub fn keep(destination: Destination, played: Playthrough) -> Keeping {
   }
 
   key = key_of(destination)
-  if Storage.set(:local, key, text) { :saved } else { :refused("{key}{text else ""}") }
+  if Storage.set(:local, key, text) { :saved } else { :refused(Entry { key, text }) }
 }

@@ -1,6 +1,5 @@
 // The game that's being played, and everything that a player can do to it.
 import router
-import storage
 import ./aside
 import ./beats { beats_of }
 import ./destination { Destination, corral_numbered, wild_numbered }
@@ -13,13 +12,11 @@ import ./rules/hints { hint_for }
 import ./rules/link { Made, read_code }
 import ./rules/progress { Progress, resume }
 import ./rules/ropes { Knot, Post }
-import ./rules/scores { Scores, read_scores }
 import ./saved_games
+import ./slots
 import ./unsaved_notice
 
-live saved_scores = storage.slot("scores", Scores {}, from_text: read_scores)
-pub live best = @saved_scores.value
-pub live are_scores_unsaved = @saved_scores.has_failed
+pub live best = slots.scores.value
 
 // A link's corral is judged before it opens. The workshop and its trials leave the open puzzle as
 // it was, to be copied.
@@ -183,7 +180,7 @@ fn announce_correction(report: Str) {
 
 fn save_score() {
   (title, finished) = (copy @puzzle.title, copy @attempt)
-  @saved_scores.change(it => it.record(title, finished))
+  slots.scores.change(it => it.record(title, finished))
 }
 
 pub fn press(post: Post) {

@@ -1,20 +1,18 @@
 // Panpipes, more or less. Each wave of a cascade is a note higher than the last.
 import browser
-import storage
 import ./beats { Beat }
+import ./slots
 
 // A minor pentatonic scale, in hertz.
 const scale = [220.0, 261.6, 293.7, 329.6, 392.0, 440.0, 523.3, 587.3, 659.3, 784.0, 880.0]
 const fanfare = [5, 6, 8, 7, 8, 10]
 
-live saved_is_on = storage.slot("sound", true)
-pub live is_on = @saved_is_on.value
-pub live is_unsaved = @saved_is_on.has_failed
+pub live is_on = slots.sound.value
 
 // A browser only allows sound after a press, so this is made for the first note.
 var audio: AudioContext? = none
 
-pub fn toggle() { @saved_is_on.set(not @is_on) }
+pub fn toggle() { slots.sound.set(not @is_on) }
 
 pub fn play_beat(beat: Beat) {
   match beat.act {
