@@ -21,33 +21,36 @@ fn key_of(destination: Destination) -> Text {
   }
 }
 
-fn wild_herd_at(destination: Destination) -> Int? {
-  if destination is :wild(number) { number } else { none }
+// A game under a shared key names its corral. One of the trail names none, since its key does.
+data Owner { wild_herd: Int? = none, made: Text? = none }
+
+fn as_owner(destination: Destination) -> Owner {
+  match destination {
+    :corral(_) => Owner {}
+    :wild(number) => Owner { wild_herd: number }
+    :made(made) => Owner { made: code_of(made.draft) }
+  }
 }
 
-fn code_at(destination: Destination) -> Text? {
-  if destination is :made(made) { code_of(made.draft) } else { none }
-}
+// Whose game is under a corral's key.
+type Found = its_own(List<Move>) | another_corrals | nobodys
 
-fn SavedGame.is_for(self, destination: Destination) -> Bool {
-  @wild_herd == wild_herd_at(destination) and @made == code_at(destination)
-}
-
-fn stored(destination: Destination) -> SavedGame? {
-  json.try_decode<SavedGame>(try Storage.get(:local, key_of(destination)))
+fn look_up(destination: Destination) -> Found {
+  text = Storage.get(:local, key_of(destination)) else return :nobodys
+  SavedGame { wild_herd, made, moves } = json.try_decode<SavedGame>(text) else return :nobodys
+  owner = Owner { wild_herd, made }
+  if owner == as_owner(destination) { return :its_own(moves) }
+  if owner == Owner {} { :nobodys } else { :another_corrals }
 }
 
 // These may have been edited by hand, so they needn't be legal.
 pub fn moves_at(destination: Destination) -> List<Move> {
-  saved = stored(destination) else return []
-  if saved.is_for(destination) { saved.moves } else { [] }
+  if look_up(destination) is :its_own(moves) { moves } else { [] }
 }
 
 // Whether this corral shares its key, and the latest move was made in another that does.
 pub fn is_displaced(destination: Destination) -> Bool {
-  if destination is :corral(_) { return false }
-  saved = stored(destination) else return false
-  (saved.wild_herd is not none or saved.made is not none) and not saved.is_for(destination)
+  destination is not :corral(_) and look_up(destination) is :another_corrals
 }
 
 // What's written to the browser's storage. With no text, the key is removed.
@@ -75,11 +78,8 @@ pub fn keep(destination: Destination, played: Playthrough) -> Keeping {
   text: Text? = if moves.is_empty() and destination is :corral(_) {
     none
   } else {
-    json.encode(SavedGame {
-      wild_herd: wild_herd_at(destination),
-      made: code_at(destination),
-      moves,
-    })
+    owner = as_owner(destination)
+    json.encode(SavedGame { wild_herd: owner.wild_herd, made: owner.made, moves })
   }
 
   key = key_of(destination)
