@@ -22,7 +22,7 @@ fn run_shortcut(shortcut: Shortcut) {
     :map => @overlay = :map
     :help => @overlay = :help
     :undo if session.screen == :workshop => drafting.undo_change()
-    :put_back if session.screen == :workshop => drafting.let_go()
+    :let_go if session.screen == :workshop => drafting.let_go()
     else => if session.is_playing { run_in_game(shortcut) }
   }
 }
@@ -32,7 +32,7 @@ fn run_in_game(shortcut: Shortcut) {
     :undo => session.undo_move()
     :start_over => session.start_over()
     :hint => session.ask_for_hint()
-    :put_back => session.put_back()
+    :let_go => session.let_go()
     :map | :help => {}
   }
 }

@@ -22,7 +22,7 @@ pub var loose_end: Point? = none
 
 pub fn toggle(knot: Knot) {
   (@press, @loose_end) = (none, none)
-  if session.held == knot { session.put_back() } else { session.pick_up(knot) }
+  if session.held == knot { session.let_go() } else { session.pick_up(knot) }
 }
 
 // A screen reader may send a click and nothing else. One that ends a press has been counted
@@ -58,17 +58,17 @@ pub fn release(event: PointerEvent, stage: Stage) {
   if not event.touch { @released_at = event.time_stamp }
   if @loose_end is none {
     // It wasn't a drag, and a second press puts a knot back.
-    if ended.was_held { session.put_back() }
+    if ended.was_held { session.let_go() }
   } else if stage.post_at(on_stage(event, stage)) is some(post) {
     session.tie_to(post)
   } else {
-    session.put_back()
+    session.let_go()
   }
 }
 
 pub fn cancel() {
   @press = none
-  session.put_back()
+  session.let_go()
 }
 
 fn on_screen(event: PointerEvent) -> Point { Point { x: event.client_x, y: event.client_y } }

@@ -2,7 +2,6 @@
 import ./rules/corral { Corral, Refusal }
 import ./rules/hints { Hint }
 import ./rules/ropes { Knot, Post }
-import ./rules/sacks { Wave }
 
 pub type Remark =
   | advice
@@ -80,17 +79,6 @@ pub fn Remark.worries_about(self, post: Post) -> Bool {
     :refused(:too_many_ropes(crowded)) => crowded == llama
     else => false
   }
-}
-
-// What came of one sack, for someone who can't see the picture.
-pub fn cascade_report(corral: Corral, llama: Size, waves: [Wave]) -> Text {
-  given = "{corral.herd[llama].name} got a sack."
-  var names = List<Text>()
-  for shrugger in waves.flat_map(wave => wave.shruggers) {
-    if not names.has(corral.herd[shrugger].name) { names.push(corral.herd[shrugger].name) }
-  }
-
-  if names.is_empty() { given } else { "{given} {listed(names)} shrugged." }
 }
 
 // All that the picture shows about one llama.

@@ -5,7 +5,7 @@ import ./beats { beats_of }
 import ./destination { Destination, corral_numbered, wild_numbered }
 import ./drafting
 import ./playback
-import ./remarks { Remark, cascade_report, name_of }
+import ./remarks { Remark }
 import ./rules/corral { Retying }
 import ./rules/faults { corral_of }
 import ./rules/hints { hint_for }
@@ -14,6 +14,7 @@ import ./rules/progress { Progress, resume }
 import ./rules/ropes { Knot, Post }
 import ./saved_games
 import ./slots
+import ./steps { Step }
 import ./unsaved_notice
 
 pub live best = slots.scores.value
@@ -128,56 +129,6 @@ fn show(next: Screen) {
   clear_the_air()
 }
 
-pub fn start_over() {
-  if not @progress.start_over() { return }
-  clear_the_air()
-  finish_going_back("Started over.")
-}
-
-pub fn undo_move() {
-  is_undone = @progress.undo()
-  clear_the_air()
-  if is_undone { finish_going_back("Undone.") }
-}
-
-fn finish_going_back(report: Str) {
-  @news = "{report} Now at {@attempt.moves.with_noun("move", "moves")}."
-  save_unless_displaced()
-}
-
-fn save_game() {
-  match saved_games.keep(@open_at, @progress.played) {
-    :saved => unsaved_notice.withdraw()
-    :refused(entry) => unsaved_notice.raise(entry)
-    :only_a_trial => {}
-  }
-}
-
-// Only a move takes the place of another wild herd's game, or another made corral's.
-fn save_unless_displaced() {
-  if not saved_games.is_displaced(@open_at) { save_game() }
-}
-
-fn clear_the_air() {
-  playback.skip_to_end()
-  @held = none
-  @remark = :advice
-  @news = ""
-}
-
-fn finish_move(report: Str) {
-  save_game()
-
-  // A screen reader only speaks when the text changes, so the number tells two like moves apart.
-  @news = "Move {@attempt.moves}. {report}"
-}
-
-fn announce_correction(report: Str) {
-  @remark = :corrected
-  @news =
-    "No charge for the correction. {report} Now at {@attempt.moves.with_noun("move", "moves")}."
-}
-
 fn save_score() {
   (title, finished) = (copy @puzzle.title, copy @attempt)
   slots.scores.change(it => it.record(title, finished))
@@ -195,9 +146,8 @@ fn add_sack(llama: Size) {
     return
   }
 
-  @remark = :advice
   playback.play(beats_of(@attempt.corral, before, llama, waves))
-  finish_move(cascade_report(@attempt.corral, llama, waves))
+  finish(:sack(llama, waves))
   if @attempt.is_won() and @open_at is :corral(_) { save_score() }
 }
 
@@ -213,7 +163,8 @@ pub fn pick_up(knot: Knot) {
   }
 }
 
-pub fn put_back() {
+// The knot goes back to where it's tied, which is no step.
+pub fn let_go() {
   if @held.take() is not none { @remark = :advice }
 }
 
@@ -224,25 +175,47 @@ pub fn can_tie_to(post: Post) -> Bool {
 
 pub fn tie_to(post: Post) {
   knot = @held else return
-  put_back()
+  let_go()
   if @attempt.corral.ropes[knot.rope].is_tied_to(post) { return }
 
-  outcome = @progress.retie(Retying { rope: knot.rope, from: knot.post, to: post })
-  if outcome is :refused(refusal) {
-    @remark = :refused(refusal)
-    return
+  match @progress.retie(Retying { rope: knot.rope, from: knot.post, to: post }) {
+    :refused(refusal) => @remark = :refused(refusal)
+    :charged => finish(:retying(post))
+    :corrected => finish(:correction(post))
+    :rope_put_back => finish(:rope_put_back)
   }
+}
 
-  clear_the_air()
-  if outcome is :rope_put_back {
-    save_unless_displaced()
-    return announce_correction("The rope is back where it was.")
+pub fn undo_move() {
+  if @progress.undo() { finish(:undo) } else { clear_the_air() }
+}
+
+pub fn start_over() {
+  if @progress.start_over() { finish(:start_over) }
+}
+
+// Every step that changes the game ends here.
+fn finish(step: Step) {
+  // A sack's cascade waits its turn to be shown, and any other step cuts them all short.
+  if step is not :sack(_, _) { clear_the_air() }
+  @remark = step.remark()
+  @news = step.news(@attempt)
+  if step.may_displace_another_game() or not saved_games.is_displaced(@open_at) { save_game() }
+}
+
+fn save_game() {
+  match saved_games.keep(@open_at, @progress.played) {
+    :saved => unsaved_notice.withdraw()
+    :refused(entry) => unsaved_notice.raise(entry)
+    :only_a_trial => {}
   }
+}
 
-  report = "The rope is now tied to {name_of(@attempt.corral, post)}."
-  if outcome is :charged { return finish_move(report) }
-  save_game()
-  announce_correction(report)
+fn clear_the_air() {
+  playback.skip_to_end()
+  @held = none
+  @remark = :advice
+  @news = ""
 }
 
 pub action ask_for_hint() {
