@@ -4,9 +4,11 @@ import widgets/tooltips
 import ./board { Board }
 import ./drafting
 import ./help { Help }
+import ./hinting
 import ./keys { Shortcut }
 import ./link_notices { DamagedLink, OpeningLink }
 import ./masthead { Masthead }
+import ./navigation
 import ./panel { Panel }
 import ./session
 import ./trail_map { TrailMap }
@@ -21,9 +23,9 @@ fn run_shortcut(shortcut: Shortcut) {
   match shortcut {
     :map => @overlay = :map
     :help => @overlay = :help
-    :undo if session.screen == :workshop => drafting.undo_change()
-    :let_go if session.screen == :workshop => drafting.let_go()
-    else => if session.is_playing { run_in_game(shortcut) }
+    :undo if navigation.screen == :workshop => drafting.undo_change()
+    :let_go if navigation.screen == :workshop => drafting.let_go()
+    else => if navigation.is_playing { run_in_game(shortcut) }
   }
 }
 
@@ -31,7 +33,7 @@ fn run_in_game(shortcut: Shortcut) {
   match shortcut {
     :undo => session.undo_move()
     :start_over => session.start_over()
-    :hint => session.ask_for_hint()
+    :hint => hinting.ask_for_hint()
     :let_go => session.let_go()
     :map | :help => {}
   }
@@ -40,20 +42,20 @@ fn run_in_game(shortcut: Shortcut) {
 view Page() {
   <div
     class="game"
-    class.drafting={session.screen == :workshop}
+    class.drafting={navigation.screen == :workshop}
     on.keydown={if @listener.press(event, keys.commands) is some(id) { run_shortcut(id) }}
   >
     <title>"{masthead.heading.title} · One Sack Too Many"</title>
     <Masthead on.map={@overlay = :map} on.help={@overlay = :help}/>
     <main>
-      match session.screen {
+      match navigation.screen {
         :game | :trial => <Board/>
         :opening => <OpeningLink/>
         :damaged_link => <DamagedLink/>
         :workshop => <Workshop/>
       }
     </main>
-    if session.is_playing or session.screen == :workshop { <Panel/> }
+    if navigation.is_playing or navigation.screen == :workshop { <Panel/> }
     match @overlay {
       :nothing => {}
       :map => <TrailMap on.close={@overlay = :nothing}/>

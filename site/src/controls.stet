@@ -1,5 +1,7 @@
 // The buttons that act on the game.
 import icons { Icon }
+import ./hinting
+import ./navigation
 import ./session
 
 pub view Controls() {
@@ -10,7 +12,7 @@ pub view Controls() {
     <button disabled={session.attempt.moves == 0} on.click={session.start_over()}>
       <Icon name={icons.rotate_ccw}/>"Start over"
     </button>
-    <button disabled={session.attempt.is_won()} on.click={session.ask_for_hint()}>
+    <button disabled={session.attempt.is_won()} on.click={hinting.ask_for_hint()}>
       <Icon name={icons.lightbulb}/>"Hint"
     </button>
   </div>
@@ -37,7 +39,7 @@ pub view TrialControls() {
     >
       <Icon name={icons.rotate_ccw}/>
     </button>
-    <button aria-label="Back to the draft" on.click={session.end_trial()}>"Back"</button>
-    <button class="primary" on.click={session.want_these_loads()}>"Want these loads"</button>
+    <button aria-label="Back to the draft" on.click={navigation.end_trial()}>"Back"</button>
+    <button class="primary" on.click={navigation.want_these_loads()}>"Want these loads"</button>
   </div>
 }

@@ -1,10 +1,10 @@
 // The herder's verdict on the draft, which he works out while the maker carries on.
 import ./aside
 import ./drafting
+import ./navigation
 import ./rules/corral { Corral }
 import ./rules/link { Made }
 import ./rules/verdict { Verdict }
-import ./session
 
 data Judged { corral: Corral, verdict: Verdict }
 
@@ -20,7 +20,7 @@ pub live verdict = if @latest is some(judged) and drafting.corral == judged.corr
 pub live made = if @verdict is some(given) { Made(drafting.draft, given) } else { none }
 
 task think {
-  run while session.screen == :workshop and @verdict is none
+  run while navigation.screen == :workshop and @verdict is none
   restart on drafting.corral
 
   corral = copy drafting.corral else return

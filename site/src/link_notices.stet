@@ -1,7 +1,7 @@
 // What's shown in place of a corral while its link is being opened, or if it can't be.
 import icons { Icon }
 import ./pictures/herder { HerderFace }
-import ./session
+import ./scoreboard
 
 pub view OpeningLink() {
   <Notice><p role="status">"Let me look this corral over…"</p></Notice>
@@ -12,7 +12,7 @@ pub view DamagedLink() {
     <p role="alert">
       "This link is damaged, so I can't open its corral. Ask for it to be sent again."
     </p>
-    <a class="button primary" href={session.next_on_trail().address()}>
+    <a class="button primary" href={scoreboard.next_on_trail().address()}>
       "Go to the trail"<Icon name={icons.arrow_right}/>
     </a>
   </Notice>

@@ -1,13 +1,14 @@
 // The bar above the corral.
 import icons { Icon }
 import ./drafting
+import ./navigation
 import ./rules/puzzle { ShownTitle }
 import ./session
 import ./sound
 
 pub data Heading { caption: Text, title: ShownTitle }
 
-pub live heading = match session.screen {
+pub live heading = match navigation.screen {
   :game => Heading { caption: session.open_at.caption(), title: session.puzzle.title }
   :opening => Heading { caption: "A link", title: "One moment" }
   :damaged_link => Heading { caption: "A link", title: "Damaged link" }
@@ -16,7 +17,8 @@ pub live heading = match session.screen {
 }
 
 // A made corral can have any title, even one from the trail, so its caption always shows.
-live is_made = session.screen == :trial or (session.screen == :game and session.open_at is :made(_))
+live is_made =
+  navigation.screen == :trial or (navigation.screen == :game and session.open_at is :made(_))
 
 pub view Masthead(on.map, on.help) {
   live sound_label = if sound.is_on { "Mute" } else { "Unmute" }

@@ -2,6 +2,7 @@
 import ./bench { Bench }
 import ./controls { Controls, TrialControls }
 import ./drafting
+import ./navigation
 import ./opinion { Opinion }
 import ./pictures/herder { HerderFace }
 import ./session
@@ -10,7 +11,7 @@ import ./victory { Victory }
 // The workshop shares the two live regions, since a screen reader misses the first words in a new
 // one.
 pub view Panel() {
-  is_drafting = session.screen == :workshop
+  is_drafting = navigation.screen == :workshop
 
   <footer class="panel" class.pinned={is_drafting}>
     <div class="message" role="status">

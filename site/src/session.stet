@@ -1,40 +1,21 @@
-// The game that's being played, and everything that a player can do to it.
-import router
-import ./aside
+// The game that's being played, and the steps that a player takes in it.
+import ./address
 import ./beats { beats_of }
-import ./destination { Destination, corral_numbered, wild_numbered }
-import ./drafting
+import ./destination { Destination }
 import ./playback
 import ./remarks { Remark }
-import ./rules/corral { Retying }
-import ./rules/faults { corral_of }
-import ./rules/hints { hint_for }
-import ./rules/link { Made, read_code }
+import ./rules/corral { Corral, Retying }
 import ./rules/progress { Progress, resume }
 import ./rules/ropes { Knot, Post }
 import ./saved_games
-import ./slots
+import ./scoreboard
 import ./steps { Step }
 import ./unsaved_notice
 
-pub live best = slots.scores.value
-
-// A link's corral is judged before it opens. The workshop and its trials leave the open puzzle as
-// it was, to be copied.
-pub type Screen = game | opening | damaged_link | workshop | trial
-
-pub var screen: Screen = if router.query("made") is not none {
-  :opening
-} else if asked_screen() == :game {
-  :game
-} else {
-  :workshop
-}
-
-pub live is_playing = @screen is :game | :trial
-pub var open_at = addressed()
+// The workshop and its trials leave the open puzzle as it was, to be copied.
+pub var open_at = address.named_puzzle()
 pub live puzzle = @open_at.puzzle()
-var progress = reopened()
+pub var progress = reopened()
 pub live attempt = @progress.played.game
 pub live start = @progress.played.start
 pub live can_undo = @progress.can_undo()
@@ -58,81 +39,19 @@ pub live sacks = if playback.showing is some(showing) { showing.beat.sacks } els
 
 pub live is_celebrating = @attempt.is_won() and playback.showing is none
 
-// An address that names no corral leads to the first one that's still to do.
-fn addressed() -> Destination {
-  if wild_numbered(router.query("wild") else "") is some(wild) { return wild }
-  corral_numbered(router.query("corral") else "") else next_on_trail()
-}
-
-fn asked_screen() -> Screen {
-  part = router.query("workshop") else return :game
-  if part == "trial" and drafting.corral is not none { :trial } else { :workshop }
-}
-
-pub fn next_on_trail() -> Destination { :corral(@best.first_unfinished() else 0) }
-
-// Returns none if the code can't be read, or its corral wouldn't get a link.
-fn linked(code: Str) -> Destination? {
-  draft = try read_code(code)
-  if @open_at is :made(open) and open.draft == draft { return @open_at }
-
-  corral = try corral_of(draft)
-  show(:opening)
-  :made(try Made(draft, await aside.verdict(corral)))
-}
-
 fn reopened() -> Progress { resume(@puzzle.corral, saved_games.moves_at(@open_at)) }
 
-task follow_address {
-  restart on router.url
-
-  found = if router.query("made") is some(code) { await linked(code) } else { addressed() }
-  wanted = found else return show(:damaged_link)
-  asked = asked_screen()
-  router.replace(match asked {
-    :workshop => wanted.workshop_address()
-    :trial => wanted.trial_address()
-    else => wanted.address()
-  })
-
-  if wanted == @open_at and asked == @screen { return }
-  @open_at = wanted
-  @progress = if asked == :trial and drafting.corral is some(tried) {
-    Progress(tried, is_trial: true)
-  } else {
-    reopened()
-  }
-
-  show(asked)
+pub fn open(destination: Destination) {
+  @open_at = destination
+  @progress = reopened()
 }
 
-// Another tab may change the draft, and then these aren't its loads.
-task end_stale_trial {
-  run while @screen == :trial and drafting.corral != @start
-
-  end_trial()
+pub fn open_trial(tried: Corral, behind: Destination) {
+  @open_at = behind
+  @progress = Progress(tried, is_trial: true)
 }
 
-pub fn end_trial() {
-  show(:workshop)
-  router.return_to(@open_at.workshop_address())
-}
-
-pub fn want_these_loads() {
-  drafting.want_loads_of(@attempt)
-  end_trial()
-}
-
-fn show(next: Screen) {
-  @screen = next
-  if next != :workshop { drafting.put_tools_down() }
-  clear_the_air()
-}
-
-fn save_score() {
-  (title, finished) = (copy @puzzle.title, copy @attempt)
-  slots.scores.change(it => it.record(title, finished))
-}
+pub fn say(remark: Remark) { @remark = remark }
 
 pub fn press(post: Post) {
   if @held is not none { tie_to(post) } else if post is :llama(llama) { add_sack(llama) }
@@ -148,7 +67,7 @@ fn add_sack(llama: Size) {
 
   playback.play(beats_of(@attempt.corral, before, llama, waves))
   finish(:sack(llama, waves))
-  if @attempt.is_won() and @open_at is :corral(_) { save_score() }
+  if @attempt.is_won() and @open_at is :corral(_) { scoreboard.record(@puzzle.title, @attempt) }
 }
 
 pub fn pick_up(knot: Knot) {
@@ -211,31 +130,9 @@ fn save_game() {
   }
 }
 
-fn clear_the_air() {
+pub fn clear_the_air() {
   playback.skip_to_end()
   @held = none
   @remark = :advice
   @news = ""
-}
-
-pub action ask_for_hint() {
-  restart if running
-
-  if @attempt.is_won() or @attempt.is_trial { return }
-  @held = none
-  @remark = :thinking
-
-  // The search holds up the page for a moment, so the herder first gets to say so. Anything that
-  // the player does meanwhile changes the remark, and calls the hint off.
-  await sleep(200ms)
-  if @remark is not :thinking { return }
-
-  // In a made corral it may take seconds, which is too long to hold up the page.
-  hint = if @open_at is :made(_) {
-    await aside.hint(copy @progress, @puzzle.par)
-  } else {
-    hint_for(copy @progress, @puzzle.par)
-  }
-
-  if @remark is :thinking { @remark = :hint(hint) }
 }

@@ -1,5 +1,5 @@
-import test_tabs { css, open_blank_tab, open_tab, role, wait }
-import ./playing { drawn_loads, follow_hints, give, moves, open_muted, shown }
+import test_tabs { css, open_blank_tab, role, wait }
+import ./playing { drawn_loads, give, open_muted, shown }
 
 with test_tabs
 
@@ -18,13 +18,6 @@ test "a win is announced once the last sack has landed, and leads on to the next
 
   tab.back()
   expect shown(tab, "h2") == "The last straw"
-}
-
-test "the page reopens at the first corral that's still to do" {
-  tab = open_muted("/")
-  give(tab, "Dolly Dolly Dolly")
-  tab.visit(each("/", "/?corral=0", "/?corral=17", "/?corral=llama"))
-  expect tab.address() == "/?corral=2"
 }
 
 test "saved scores that can't be read count as none" {
@@ -54,19 +47,6 @@ test "leaving in the middle of a cascade brings none of it along" {
   expect drawn_loads(tab, "Dolly Paco") == [0, 0]
 }
 
-test "the end of the trail leads to the wild herds, which can be won too" {
-  tab = open_muted("/?corral=16")
-  for number in 1..=2 {
-    follow_hints(tab)
-    tab.click("A wild herd")
-    expect shown(tab, "hgroup p") == "Wild herd {number}"
-  }
-}
-
-test "a wild herd's address shows a friend the same herd" {
-  expect open_tab("/?wild=4242").screen() == open_tab("/?wild=4242", browser: "friend").screen()
-}
-
 // The tests of the rules run as native code, and the page as JavaScript.
 test "the page makes the same herd 4242 as wild.tests pins" {
   tab = open_muted("/?wild=4242")
@@ -81,22 +61,4 @@ test "the page makes the same herd 4242 as wild.tests pins" {
     "Has 2, wants 2, limit 2. Roped to the cart, Rumi and Bolt.",
     "Has 1, wants 3, limit 3. Roped to the cart, Sami and Puka.",
   ]
-}
-
-test "a wild herd's address comes before a corral's, unless there's no such herd" {
-  (address, caption) = each(
-    ("/?wild=0", "Corral 1 of 16"),
-    ("/?wild=100000", "Corral 1 of 16"),
-    ("/?wild=0&corral=5", "Corral 5 of 16"),
-    ("/?corral=5&wild=2", "Wild herd 2"),
-  )
-  expect shown(open_muted(address), "hgroup p") == caption
-}
-
-test "the last wild herd leads to the first" {
-  tab = open_muted("/?wild=99999")
-  expect shown(tab, "h2, .moves") == "Illa's gang | 0 moves · par 5"
-  follow_hints(tab)
-  tab.click("A wild herd")
-  expect shown(tab, "hgroup p") == "Wild herd 1" and moves(tab) == "0 moves"
 }

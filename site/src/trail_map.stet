@@ -2,16 +2,18 @@
 import icons { Icon }
 import widgets/dialog
 import ./destination { Destination }
+import ./navigation
 import ./pictures/rating { Rating }
 import ./pictures/sketch { Sketch }
 import ./rules/puzzle { Puzzle }
 import ./rules/trail { trail }
 import ./rules/wild { herd_count }
+import ./scoreboard
 import ./session
 
 pub view TrailMap(on.close) {
   var surprise = Destination.wild(1 + Random.below(herd_count))
-  live earned = trail.sum(puzzle => session.best.stars_for(puzzle))
+  live earned = trail.sum(puzzle => scoreboard.best.stars_for(puzzle))
 
   <dialog.Dialog class="map" aria-label="The trail" on.close={on.close()}>
     <header>
@@ -44,11 +46,11 @@ view Stop(at: Size, puzzle: Puzzle, on.choose) {
   <a
     class="stop"
     href={stop.address()}
-    aria-current={if stop == session.open_at and session.screen == :game { "page" }}
+    aria-current={if stop == session.open_at and navigation.screen == :game { "page" }}
     on.click={on.choose()}
   >
     <span class="name">"{at + 1}. {puzzle.title}"</span>
     <Sketch corral={puzzle.corral}/>
-    <Rating stars={session.best.stars_for(puzzle)}/>
+    <Rating stars={scoreboard.best.stars_for(puzzle)}/>
   </a>
 }
