@@ -1,7 +1,8 @@
 // Where everything stands in the picture. On a wide screen the gate is on the left, and on a tall
 // one the corral is turned so that the gate is at the top.
 import ./rules/corral { Corral }
-import ./rules/llama { Spot }
+import ./rules/draft { Draft }
+import ./rules/llama { Llama, Spot }
 import ./rules/ropes { Post }
 
 // The pixels of a phone's height that the board doesn't get.
@@ -17,6 +18,13 @@ pub fn Point.translation(self) -> Text { "translate({@x.round()} {@y.round()})" 
 
 pub data Pen { left: F64, top: F64, right: F64, bottom: F64 }
 
+// Where the spot of the first column and the first row that's in use stands, and the steps from it.
+pub data Grid { first_row: Int, first: Point, column_step: Point, row_step: Point }
+
+pub fn Grid.place(self, spot: Spot) -> Point {
+  @first + @column_step * F64(spot.column) + @row_step * F64(spot.row - @first_row)
+}
+
 pub data Stage {
   is_tall: Bool,
   size: Point,
@@ -25,39 +33,47 @@ pub data Stage {
   // How far the gateway is widened to each side, so that the llamas in reach stay nearest to it.
   gate_spread: F64 = 0.0,
   herder: Point,
+  grid: Grid,
   cart: Point,
   llamas: List<Point>,
   // How much the tags, labels and knots are enlarged, to make up for a small picture.
   zoom: F64,
 }
 
+// A corral's wall only goes round the spots that are taken.
 pub fn Stage.new(corral: Corral, window: Point) -> Stage {
-  Stage.for_spots(corral.posts().map(post => corral.spot(post)), window)
+  taken = corral.posts().map(post => corral.spot(post))
+  fitted_to(window, extent_of(taken), corral.herd, corral.cart)
 }
 
-// The last spot is the cart's, and the others' places are in `llamas`.
-pub fn Stage.for_spots(spots: [Spot], window: Point) -> Stage {
-  cells = cells_of(spots)
-  if window.y > window.x { tall_stage(cells, window.y) } else { wide_stage(cells) }
+// A draft's goes round its whole field.
+pub fn Stage.for_draft(draft: Draft, window: Point) -> Stage {
+  fitted_to(window, extent_of(draft.field()), draft.herd, draft.cart)
 }
 
-// Each post's column and row, counted from the first row that's in use. The cart's comes last.
-fn cells_of(spots: [Spot]) -> List<Point> {
+// The first row that's in use, and the last column and row, counted from there.
+data Extent { first_row: Int, last: Point }
+
+fn extent_of(spots: [Spot]) -> Extent {
   first_row = spots.map(spot => spot.row).min() else panic("there's always a cart")
-  spots.map(spot => Point { x: F64(spot.column), y: F64(spot.row - first_row) })
-}
-
-fn far_corner(cells: [Point]) -> Point {
-  var corner = Point {}
-  for cell in cells {
-    corner = Point { x: max(corner.x, cell.x), y: max(corner.y, cell.y) }
+  var last = Point {}
+  for spot in spots {
+    last = Point { x: max(last.x, F64(spot.column)), y: max(last.y, F64(spot.row - first_row)) }
   }
 
-  corner
+  Extent { first_row, last }
 }
 
-fn wide_stage(cells: [Point]) -> Stage {
-  last = far_corner(cells)
+fn fitted_to(window: Point, extent: Extent, herd: [Llama], cart: Spot) -> Stage {
+  if window.y > window.x {
+    tall_stage(extent, herd, cart, window.y)
+  } else {
+    wide_stage(extent, herd, cart)
+  }
+}
+
+fn wide_stage(extent: Extent, herd: [Llama], cart: Spot) -> Stage {
+  last = extent.last
   column_width = if last.y == 0.0 { 125.0 } else if last.x <= 4.0 { 185.0 } else { 175.0 }
   headroom = if last.y == 0.0 { 165.0 } else { 112.0 }
   first = Point { x: 345.0, y: 125.0 + headroom }
@@ -68,7 +84,13 @@ fn wide_stage(cells: [Point]) -> Stage {
     bottom: first.y + last.y * 185.0 + max(headroom, 142.0),
   }
 
-  points = cells.map(cell => first + Point { x: cell.x * column_width, y: cell.y * 185.0 })
+  grid = Grid {
+    first_row: extent.first_row,
+    first,
+    column_step: Point { x: column_width },
+    row_step: Point { y: 185.0 },
+  }
+
   gate = Point { x: pen.left, y: (pen.top + pen.bottom) / 2.0 }
   Stage {
     is_tall: false,
@@ -76,8 +98,9 @@ fn wide_stage(cells: [Point]) -> Stage {
     pen,
     gate,
     herder: gate - Point { x: 45.0 },
-    cart: points[points.size - 1],
-    llamas: points[..points.size - 1],
+    grid,
+    cart: grid.place(cart),
+    llamas: herd.map(llama => grid.place(llama.spot)),
     zoom: 1.0,
   }
 }
@@ -91,15 +114,21 @@ fn zoom_to_fit(stage_height: F64, window_height: F64) -> F64 {
 }
 
 // The herd spreads sideways by the zoom too, which makes room for the larger labels and knots.
-fn tall_stage(cells: [Point], window_height: F64) -> Stage {
-  last = far_corner(cells)
+fn tall_stage(extent: Extent, herd: [Llama], cart: Spot, window_height: F64) -> Stage {
+  last = extent.last
   bottom = 275.0 + last.x * 122.0 + 152.0
   height = bottom + 20.0
   zoom = zoom_to_fit(height, window_height)
   (width, row_width) = (750.0 * zoom, 260.0 * zoom)
   first = Point { x: (width - last.y * row_width) / 2.0, y: 275.0 }
   pen = Pen { left: 18.0, top: 150.0, right: width - 18.0, bottom }
-  points = cells.map(cell => first + Point { x: cell.y * row_width, y: cell.x * 122.0 })
+  grid = Grid {
+    first_row: extent.first_row,
+    first,
+    column_step: Point { y: 122.0 },
+    row_step: Point { x: row_width },
+  }
+
   gate = Point { x: width / 2.0, y: pen.top }
   Stage {
     is_tall: true,
@@ -108,8 +137,9 @@ fn tall_stage(cells: [Point], window_height: F64) -> Stage {
     gate,
     gate_spread: row_width - 190.0,
     herder: gate - Point { y: 50.0 },
-    cart: points[points.size - 1],
-    llamas: points[..points.size - 1],
+    grid,
+    cart: grid.place(cart),
+    llamas: herd.map(llama => grid.place(llama.spot)),
     zoom,
   }
 }

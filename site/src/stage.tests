@@ -27,6 +27,13 @@ test "everyone stands inside the wall, and the llamas in reach are those nearest
   expect nearest_first[..in_reach].all(at => corral.herd[at].is_at_gate())
 }
 
+test "a draft's stage has just its llamas, and each spot stays put whoever stands on it" {
+  (window, draft) = (each_window(), Draft.copy_of(trail[4]))
+  stage = Stage.for_draft(draft, window)
+  expect stage.llamas == draft.herd.map(llama => stage.grid.place(llama.spot))
+  expect stage.grid == Stage.for_draft(Draft.empty(:one_spot), window).grid
+}
+
 test "a knot that's dropped in the middle or a corner of a post's ring goes to that post" {
   corral = each_corral()
   stage = Stage(corral, each_window())

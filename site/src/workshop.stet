@@ -19,11 +19,7 @@ pub view Workshop() {
 }
 
 view Field() {
-  // The herd comes first and the cart last, as a stage has them, with the empty spots between.
-  live spots = drafting.draft.herd.map(llama => llama.spot)
-    + drafting.draft.field().filter(spot => drafting.draft.is_free(spot))
-    + [drafting.draft.cart]
-  live stage = Stage.for_spots(@spots, board.window)
+  live stage = Stage.for_draft(drafting.draft, board.window)
 
   <svg
     class="field"
@@ -44,12 +40,7 @@ view Field() {
     </g>
     // A spot stays one button whoever stands on it, so that it keeps the focus.
     for spot in drafting.draft.field() key spot {
-      at = @spots.find(spot) else continue
-      <SpotButton
-        spot={spot}
-        place={@stage.llamas.get(at) else @stage.cart}
-        is_tall={@stage.is_tall}
-      />
+      <SpotButton spot={spot} place={@stage.grid.place(spot)} is_tall={@stage.is_tall}/>
     }
   </svg>
 }
