@@ -1,48 +1,27 @@
 // The corral, with everyone in it.
 import ./flights { Flights }
+import ./frame { Background, Frame }
 import ./grip
 import ./pictures/bunting { Bunting }
-import ./pictures/herder { Herder }
 import ./pictures/outcry { Outcry }
-import ./pictures/scenery { Scenery }
 import ./posts { CartButton, LlamaButton }
 import ./rigging { Knots, Ropes }
 import ./session
-import ./stage { Point, Stage }
-
-pub var window = window_size()
-
-task follow_window {
-  loop {
-    await Window.wait_for(["resize"])
-    @window = window_size()
-  }
-}
-
-fn window_size() -> Point {
-  (width, height) = Window.size()
-  Point { x: F64(width), y: F64(height) }
-}
+import ./stage { Stage }
 
 pub view Board() {
-  live stage = Stage(session.start, @window)
+  live stage = Stage(session.start, frame.window)
 
-  <svg
+  <Frame
+    stage={@stage}
     class="board"
-    font-size={@stage.label_size()}
-    style.--zoom="{@stage.zoom}"
-    viewBox="0 0 {@stage.size.x} {@stage.size.y}"
-    role="group"
     aria-label="The corral"
     on.pointermove={grip.follow(event, @stage)}
     on.pointerup={grip.release(event, @stage)}
     on.pointercancel={grip.cancel()}
   >
     // A touch that puts a knot back mustn't go on to click a llama nearby.
-    <g on.pointerdown={grip.cancel()} on.touchend.prevent={}>
-      <Scenery stage={@stage}/>
-      <g transform={@stage.herder.translation()}><Herder/></g>
-    </g>
+    <Background stage={@stage} on.pointerdown={grip.cancel()} on.touchend.prevent={}/>
     <g class="ropes"><Ropes stage={@stage}/></g>
     for at, llama in session.attempt.corral.herd key at {
       <LlamaButton at={at} llama={llama} stage={@stage}/>
@@ -52,7 +31,7 @@ pub view Board() {
     if session.is_celebrating { <Bunting/> }
     <Outcries stage={@stage}/>
     <Flights stage={@stage}/>
-  </svg>
+  </Frame>
 }
 
 view Outcries(stage: Stage) {

@@ -3,6 +3,7 @@ import ./curve { Curve }
 import ./playing { board_button, give, hold_key, moves, open_muted, retie, shown }
 import ./rules/corral { possible_ropes }
 import ./rules/trail { trail }
+import ./stage { Point }
 
 with test_tabs
 

@@ -1,7 +1,5 @@
 // The llamas and the cart on the board, as buttons.
-import ./pictures/cart { Cart }
-import ./pictures/llama_figure { LlamaFigure, mood_of }
-import ./pictures/load_tag { LoadTag }
+import ./figures { LabeledCart, Ringed, TaggedLlama }
 import ./playback
 import ./remarks { describe }
 import ./rules/llama { Llama }
@@ -11,7 +9,7 @@ import ./stage { Point, Stage }
 
 pub view LlamaButton(at: Size, llama: Llama, stage: Stage) {
   live load = session.sacks.loads[at]
-  live on_back = @load - playback.tossed_by(at)
+  live tossed = playback.tossed_by(at)
   live is_loadable = llama.is_at_gate() and session.held is none and not session.attempt.is_won()
 
   <PostButton
@@ -21,11 +19,14 @@ pub view LlamaButton(at: Size, llama: Llama, stage: Stage) {
     description={describe(session.attempt.corral, at, @load)}
     is_loadable={@is_loadable}
   >
-    <g class.dancing={session.is_celebrating} style.animation-delay="{llama.spot.column * 90}ms">
-      <LlamaFigure load={@on_back} wants={llama.wants} mood={mood_of(llama, @load)} look={at}/>
-    </g>
-    // On a wide stage, a label has to fit between two knots.
-    <LoadTag llama={llama} load={@on_back} is_narrow={not stage.is_tall}/>
+    <TaggedLlama
+      llama={llama}
+      at={at}
+      load={@load}
+      tossed={@tossed}
+      is_dancing={session.is_celebrating}
+      is_stage_tall={stage.is_tall}
+    />
     if @is_loadable {
       <g class="plus" transform="translate(-70 6)">
         <circle r="16"/>
@@ -39,8 +40,7 @@ pub view CartButton(stage: Stage) {
   returned = session.sacks.returned
 
   <PostButton post={:cart} place={stage.cart} name="The cart" description="Has {returned}.">
-    // On a tall stage, the label goes below the knots that hang beside the wheel.
-    <Cart returned={returned} label_y={if stage.is_tall { 98 } else { 78 }}/>
+    <LabeledCart returned={returned} is_stage_tall={stage.is_tall}/>
   </PostButton>
 }
 
@@ -72,23 +72,4 @@ view PostButton(
   >
     children()
   </Ringed>
-}
-
-// A button with a ring round it, which its classes color. `on.press` says whether a key pressed it.
-pub view Ringed(is_cart: Bool, place: Point, on.press: Bool, children: view(), ...g) {
-  (top, bottom) = if is_cart { (-70, 92) } else { (-110, 119) }
-
-  <g
-    class="post"
-    transform={place.translation()}
-    role="button"
-    tabindex="0"
-    on.click={on.press(false)}
-    on.keydown.enter={if not event.repeat { on.press(true) }}
-    on.keydown.space.prevent={if not event.repeat { on.press(true) }}
-    ...
-  >
-    <rect class="halo" x="-76" y={top} width="152" height={bottom - top} rx="24"/>
-    children()
-  </g>
 }

@@ -1,14 +1,6 @@
 .workshop { display: grid; grid-template: auto 1fr / minmax(0, 1fr); height: 100% }
 .ground { position: relative; min-height: 15rem }
-
-.field {
-  position: absolute;
-  width: 100%;
-  height: 100%;
-  touch-action: manipulation;
-  user-select: none;
-  -webkit-user-select: none;
-}
+.field { touch-action: manipulation }
 
 /* A short phone scrolls a little, so that the field is as large as a corral of the trail. */
 @media (orientation: portrait) {

@@ -1,38 +1,23 @@
 // The field that a draft is laid out on.
-import ./board
 import ./curve { Curve }
 import ./draft_bar { DraftBar }
 import ./draft_words { describe_spot, place_of }
 import ./drafting
-import ./pictures/cart { Cart }
-import ./pictures/herder { Herder }
-import ./pictures/llama_figure { LlamaFigure, mood_of }
-import ./pictures/load_tag { LoadTag }
+import ./figures { LabeledCart, Ringed, TaggedLlama }
+import ./frame { Background, Frame }
 import ./pictures/rope_line { RopeLine }
-import ./pictures/scenery { Scenery }
-import ./posts { Ringed }
 import ./rules/llama { Spot }
-import ./stage { Stage }
+import ./stage { Point, Stage }
 
 pub view Workshop() {
   <div class="workshop"><DraftBar/><div class="ground"><Field/></div></div>
 }
 
 view Field() {
-  live stage = Stage.for_draft(drafting.draft, board.window)
+  live stage = Stage.for_draft(drafting.draft, frame.window)
 
-  <svg
-    class="field"
-    font-size={@stage.label_size()}
-    style.--zoom="{@stage.zoom}"
-    viewBox="0 0 {@stage.size.x} {@stage.size.y}"
-    role="group"
-    aria-label="The field"
-  >
-    <g role="presentation" on.click={drafting.let_go()}>
-      <Scenery stage={@stage}/>
-      <g transform={@stage.herder.translation()}><Herder/></g>
-    </g>
+  <Frame stage={@stage} class="field" aria-label="The field">
+    <Background stage={@stage} role="presentation" on.click={drafting.let_go()}/>
     <g class="ropes">
       for at, rope in drafting.draft.ropes key at {
         <RopeLine curve={Curve.between(@stage, rope.one, rope.other)}/>
@@ -40,12 +25,12 @@ view Field() {
     </g>
     // A spot stays one button whoever stands on it, so that it keeps the focus.
     for spot in drafting.draft.field() key spot {
-      <SpotButton spot={spot} place={@stage.grid.place(spot)} is_tall={@stage.is_tall}/>
+      <SpotButton spot={spot} place={@stage.grid.place(spot)} is_stage_tall={@stage.is_tall}/>
     }
-  </svg>
+  </Frame>
 }
 
-view SpotButton(spot: Spot, place: stage.Point, is_tall: Bool) {
+view SpotButton(spot: Spot, place: Point, is_stage_tall: Bool) {
   draft = drafting.draft
   post = draft.post_at(spot)
   is_chosen = post is not none and post == drafting.chosen
@@ -70,7 +55,7 @@ view SpotButton(spot: Spot, place: stage.Point, is_tall: Bool) {
     aria-pressed={if post is not none { is_chosen }}
     on.press={
       // The llama's settings would otherwise be many presses of Tab away. Escape comes back.
-      opens_settings = value and drafting.tool == :llamas and post is some(:llama(_))
+      opens_settings = value == :keyboard and drafting.tool == :llamas and post is some(:llama(_))
       drafting.press(spot)
       if opens_settings { Window.focus("limit") }
     }
@@ -78,11 +63,9 @@ view SpotButton(spot: Spot, place: stage.Point, is_tall: Bool) {
     match post {
       some(:llama(at)) => {
         llama = draft.herd[at]
-        load = llama.starts_with
-        <LlamaFigure load={load} wants={llama.wants} mood={mood_of(llama, load)} look={at}/>
-        <LoadTag llama={llama} load={load} is_narrow={not is_tall}/>
+        <TaggedLlama llama={llama} at={at} load={llama.starts_with} is_stage_tall={is_stage_tall}/>
       }
-      some(:cart) => <Cart returned={0} label_y={if is_tall { 98 } else { 78 }}/>
+      some(:cart) => <LabeledCart returned={0} is_stage_tall={is_stage_tall}/>
       none => {
         <ellipse class="vacancy" cy="10" rx="52" ry="36"/>
         if drafting.tool != :ropes { <path class="invitation" d="M-14 10H14M0-4V24"/> }
