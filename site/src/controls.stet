@@ -6,12 +6,7 @@ import ./session
 
 pub view Controls() {
   <div class="controls">
-    <button disabled={not session.can_undo} on.click={session.undo_move()}>
-      <Icon name={icons.undo_2}/>"Undo"
-    </button>
-    <button disabled={session.attempt.moves == 0} on.click={session.start_over()}>
-      <Icon name={icons.rotate_ccw}/>"Start over"
-    </button>
+    <WaysBack/>
     <button disabled={session.attempt.is_won()} on.click={hinting.ask_for_hint()}>
       <Icon name={icons.lightbulb}/>"Hint"
     </button>
@@ -21,25 +16,37 @@ pub view Controls() {
 // These keep to one row, since a second would leave a phone's knots too small.
 pub view TrialControls() {
   <div class="controls trial">
-    <button
-      class="icon"
-      aria-label="Undo"
-      data-tip="Undo"
-      disabled={not session.can_undo}
-      on.click={session.undo_move()}
-    >
-      <Icon name={icons.undo_2}/>
-    </button>
-    <button
-      class="icon"
-      aria-label="Start over"
-      data-tip="Start over"
-      disabled={session.attempt.moves == 0}
-      on.click={session.start_over()}
-    >
-      <Icon name={icons.rotate_ccw}/>
-    </button>
+    <WaysBack is_compact/>
     <button aria-label="Back to the draft" on.click={navigation.end_trial()}>"Back"</button>
     <button class="primary" on.click={navigation.want_these_loads()}>"Want these loads"</button>
   </div>
+}
+
+view WaysBack(is_compact: Bool = false) {
+  <WayBack
+    label="Undo"
+    is_compact={is_compact}
+    disabled={not session.can_undo}
+    on.click={session.undo_move()}
+  >
+    <Icon name={icons.undo_2}/>
+  </WayBack>
+  <WayBack
+    label="Start over"
+    is_compact={is_compact}
+    disabled={session.attempt.moves == 0}
+    on.click={session.start_over()}
+  >
+    <Icon name={icons.rotate_ccw}/>
+  </WayBack>
+}
+
+// A compact button shows only its icon, and has its label as a tip.
+view WayBack(label: Str, is_compact: Bool, children: view(), ...button) {
+  tip = if is_compact { label } else { none }
+
+  <button class.icon={is_compact} aria-label={tip} data-tip={tip} ...>
+    children()
+    if not is_compact { {label} }
+  </button>
 }

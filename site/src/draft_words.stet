@@ -1,14 +1,9 @@
 // What's said about a draft, by the herder and to a screen reader.
-import ./remarks { listed }
+import ./remarks { listed, name_of }
 import ./rules/draft { Draft }
 import ./rules/faults { Faults }
 import ./rules/llama { Llama, Spot }
-import ./rules/ropes { Post }
 import ./rules/verdict { Verdict, highest_par }
-
-pub fn name_in(draft: Draft, post: Post) -> Text {
-  if post is :llama(llama) { draft.herd[llama].name } else { "the cart" }
-}
 
 // People count the columns and rows from 1.
 pub fn place_of(spot: Spot) -> Text { "column {spot.column + 1}, row {spot.row + 1}" }
@@ -23,14 +18,15 @@ pub fn describe_spot(draft: Draft, spot: Spot) -> Text {
   if draft.post_at(spot) is some(post) {
     if post is :llama(at) { sentences.push("It {loads_of(draft.herd[at])}.") }
     own_ropes = draft.ropes.filter(rope => rope.is_tied_to(post))
-    partners = own_ropes.map(rope => name_in(draft, rope.far_end(post)))
+    partners = own_ropes.map(rope => name_of(draft.herd, rope.far_end(post)))
     sentences.push(if partners.is_empty() { "No ropes." } else { "Roped to {listed(partners)}." })
     sentences.push("At {place_of(spot)}.")
   }
 
   if spot.column == 0 { sentences.push("At the gate.") }
   beside = draft.field().filter(other => other.is_beside(spot))
-  neighbors = beside.filter_map(other => draft.post_at(other)).map(post => name_in(draft, post))
+  neighbors =
+    beside.filter_map(other => draft.post_at(other)).map(post => name_of(draft.herd, post))
   if not neighbors.is_empty() { sentences.push("Beside {listed(neighbors)}.") }
   sentences.join(" ")
 }

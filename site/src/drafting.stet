@@ -1,7 +1,7 @@
 // The draft in the workshop, and everything that its maker can do to it.
 import extra/undo
-import ./draft_words { loads_of, name_in, place_of }
-import ./remarks { listed }
+import ./draft_words { loads_of, place_of }
+import ./remarks { listed, name_of }
 import ./rules/draft { Draft, Gate, Limit, default_title, longest_title }
 import ./rules/faults { corral_of, faults_of }
 import ./rules/game { Game }
@@ -136,7 +136,7 @@ fn press_empty(spot: Spot) {
     :llamas => {
       changed.place_llama(spot)
       newcomer = Post.llama(changed.herd.size - 1)
-      make_change(changed, "{name_in(changed, newcomer)} is placed at {place_of(spot)}.")
+      make_change(changed, "{name_of(changed.herd, newcomer)} is placed at {place_of(spot)}.")
       @chosen = newcomer
     }
     :ropes => @reply = "There's nobody there to tie a rope to."
@@ -155,7 +155,7 @@ fn press_for_rope(post: Post) {
 
   if first == post { return }
   var changed = copy @draft
-  ends = "from {name_in(changed, first)} to {name_in(changed, post)}"
+  ends = "from {name_of(changed.herd, first)} to {name_of(changed.herd, post)}"
   match changed.toggle_rope(first, post) {
     :added => make_change(changed, "A rope is tied {ends}.")
     :removed => make_change(changed, "The rope {ends} is removed.")

@@ -1,6 +1,7 @@
 // What the herder says.
 import ./rules/corral { Corral, Refusal }
 import ./rules/hints { Hint }
+import ./rules/llama { Llama }
 import ./rules/ropes { Knot, Post }
 
 pub type Remark =
@@ -33,8 +34,8 @@ fn suggestion(hint: Hint, corral: Corral) -> Text {
   match hint {
     :play(:add_sack(llama)) => "I'd give {corral.herd[llama].name} a sack."
     :play(:retie(retying)) => {
-      kept = name_of(corral, corral.ropes[retying.rope].far_end(retying.from))
-      "I'd rope {kept} to {name_of(corral, retying.to)} instead of {name_of(corral, retying.from)}."
+      kept = name_of(corral.herd, corral.ropes[retying.rope].far_end(retying.from))
+      "I'd rope {kept} to {name_of(corral.herd, retying.to)} instead of {name_of(corral.herd, retying.from)}."
     }
     // The hint leaves out corrections, so it can't say that Undo is the only way to par.
     :take_back(moves) => "For par, Undo {moves.with_noun("move", "moves")}, and ask me again."
@@ -84,15 +85,15 @@ pub fn Remark.worries_about(self, post: Post) -> Bool {
 // All that the picture shows about one llama.
 pub fn describe(corral: Corral, at: Size, load: Int) -> Text {
   llama = corral.herd[at]
-  partners = corral.roped_to(at).map(post => name_of(corral, post))
+  partners = corral.roped_to(at).map(post => name_of(corral.herd, post))
   "Has {load}, wants {llama.wants}, limit {llama.limit}. Roped to {listed(partners)}."
     + (if llama.is_at_gate() { " At the gate." } else { "" })
 }
 
-pub fn name_of(corral: Corral, post: Post) -> Text {
+pub fn name_of(herd: [Llama], post: Post) -> Text {
   match post {
     :cart => "the cart"
-    :llama(llama) => corral.herd[llama].name
+    :llama(llama) => herd[llama].name
   }
 }
 

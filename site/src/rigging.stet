@@ -39,7 +39,7 @@ view KnotButton(knot: Knot, rope: Rope, stage: Stage) {
     transform={knot_place(stage, rope, knot).translation()}
     role="button"
     tabindex="0"
-    aria-label="Knot at {name_of(corral, knot.post)}, from {name_of(corral, rope.far_end(knot.post))}"
+    aria-label="Knot at {name_of(corral.herd, knot.post)}, from {name_of(corral.herd, rope.far_end(knot.post))}"
     aria-pressed={session.held == knot}
     on.pointerdown={grip.take_by_pointer(knot, event)}
     on.pointermove={}

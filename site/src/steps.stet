@@ -41,7 +41,7 @@ pub fn Step.news(self, game: Game) -> Text {
 }
 
 fn rope_report(corral: Corral, to: Post) -> Text {
-  "The rope is now tied to {name_of(corral, to)}."
+  "The rope is now tied to {name_of(corral.herd, to)}."
 }
 
 // What came of one sack, for someone who can't see the picture.
