@@ -6,7 +6,7 @@ import widgets/menus
 import ./destination { Destination }
 import ./drafting
 import ./judging
-import ./rules/draft { default_title, longest_title }
+import ./rules/title { cut_to_fit, default_title, or_default }
 import ./session
 
 pub view DraftBar() {
@@ -25,8 +25,8 @@ pub view DraftBar() {
 }
 
 view TitleField() {
-  // A field that's been made blank stands for the default, and stays as it is to be typed in.
-  var blank: Text? = none
+  // What's typed stays for as long as it stands for the title, so a blank field can be typed in.
+  var typed: Text? = none
   live title = drafting.draft.shown_title()
 
   <label>
@@ -34,14 +34,14 @@ view TitleField() {
     <input
       autocomplete="off"
       placeholder={default_title}
-      value={if @blank is some(spaces) and @title == default_title { spaces } else { Text(@title) }}
+      value={if @typed is some(text) and or_default(text) == @title { text } else { Text(@title) }}
       on.input={
-        typed = value.first_chars(longest_title)
-        @blank = if typed.is_blank() { typed } else { none }
-        drafting.type_title(value)
+        text = cut_to_fit(value)
+        @typed = text
+        drafting.type_title(or_default(text))
       }
       on.blur={
-        @blank = none
+        @typed = none
         drafting.finish_title()
       }
     />

@@ -70,6 +70,14 @@ test "a title has up to 30 characters, however many bytes they take, and none is
   expect tab.value("Title") == "My corral"
 }
 
+test "a letter that's typed after a full title is dropped" {
+  tab = empty_workshop()
+  for extra in ["", "b", "c"] {
+    tab.type("Title", "a".repeat(30) + extra)
+    expect tab.value("Title") == "a".repeat(30)
+  }
+}
+
 // Tries the draft, and then opens its link.
 fn expect_heading(tab: BrowserTab, title: Str) {
   for button in ["Try it", "Open link"] {

@@ -2,13 +2,14 @@
 import extra/undo
 import ./draft_words { loads_of, place_of }
 import ./remarks { listed, name_of }
-import ./rules/draft { Draft, Gate, Limit, default_title, longest_title }
+import ./rules/draft { Draft, Gate, Limit }
 import ./rules/faults { corral_of, faults_of }
 import ./rules/game { Game }
 import ./rules/link { code_of, read_code }
 import ./rules/llama { Load, Spot }
 import ./rules/puzzle { Puzzle }
 import ./rules/ropes { Post }
+import ./rules/title { Title }
 import ./slots
 
 pub live draft = read_code(slots.draft_code.value) else Draft.empty(:one_spot)
@@ -107,10 +108,9 @@ pub fn start_from(puzzle: Puzzle) {
   make_change(Draft.copy_of(puzzle), "The draft is a copy of {puzzle.title}.")
 }
 
-pub fn type_title(typed: Str) {
-  title = typed.first_chars(longest_title)
+pub fn type_title(title: Title) {
   var changed = copy @draft
-  changed.retitle(if title.is_blank() { default_title } else { title })
+  changed.retitle(title)
   if changed == @draft { return }
   if @is_typing_title { return slots.draft_code.set(code_of(changed)) }
   make_change(changed, "The title is changed.")

@@ -8,7 +8,8 @@ import ./playing {
   board_button, follow_hints, give, hint, moves, moves_on_opening, open_muted, retie, shown,
   stars_on_map,
 }
-import ./rules/draft { Draft, Title }
+import ./rules/draft { Draft }
+import ./rules/title { Title }
 import ./rules/trail { trail }
 
 with test_tabs

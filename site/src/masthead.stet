@@ -2,7 +2,7 @@
 import icons { Icon }
 import ./drafting
 import ./navigation
-import ./rules/puzzle { ShownTitle }
+import ./rules/title { ShownTitle }
 import ./session
 import ./sound
 

@@ -2,12 +2,10 @@
 import ./corral { is_long_enough }
 import ./game { Game }
 import ./llama { Llama, Load, Spot }
-import ./puzzle { Puzzle, ShownTitle }
+import ./puzzle { Puzzle }
 import ./ropes { Post, Rope }
+import ./title { ShownTitle, Title, default_title, or_default }
 
-pub const longest_title = 30
-pub const default_title = "My corral"
-pub type Title = Text where 1 <= it.char_count() <= longest_title
 pub type Limit = Load where it >= 1
 
 // Those of the trail and of the wild herds. A link with any other name is refused, so none of these
@@ -103,11 +101,7 @@ pub fn Draft.is_free(self, spot: Spot) -> Bool {
   share_a_field(spot, @cart) and @post_at(spot) is none
 }
 
-// A draft or a link may have been saved with a blank title. It keeps that, since its game is saved
-// under its code.
-pub fn Draft.shown_title(self) -> ShownTitle {
-  if @title.is_blank() { default_title } else { @title }
-}
+pub fn Draft.shown_title(self) -> ShownTitle { or_default(@title) }
 
 pub fn Draft.retitle(edit self, title: Title) { @title = title }
 

@@ -2,11 +2,12 @@
 import bytes { Bytes }
 import codec
 import crc
-import ./draft { Draft, Title }
+import ./draft { Draft }
 import ./faults { corral_of }
 import ./llama { Llama, Spot }
 import ./puzzle { Puzzle }
 import ./ropes { Rope }
+import ./title { Title }
 import ./verdict { Solution, Verdict }
 
 // People keep their links, so a later version has to read this. It has no par, since a link could

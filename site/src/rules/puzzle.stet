@@ -2,9 +2,7 @@
 import ./corral { Corral }
 import ./llama { Column, Llama, Load, Row, Spot }
 import ./ropes { Post, Rope }
-
-// A title as it's shown, which is never just white space.
-pub type ShownTitle = Text where not it.is_blank()
+import ./title { ShownTitle }
 
 // Par is the fewest moves that can load the herd.
 pub data Puzzle { title: ShownTitle, advice: Text, par: Int, corral: Corral }
