@@ -1,5 +1,5 @@
 import test_tabs { css, open_tab, role, wait }
-import ./playing { board_button, drawn_loads, give, open_muted, shown }
+import ./playing { board_button, drawn_loads, give, open_muted, retie, shown }
 
 with test_tabs
 
@@ -10,6 +10,17 @@ test "the page opens on the first corral" {
   expect shown(tab, ".moves") == "0 moves · par 3"
   expect tab.attribute("Paco", "aria-description")
     == "Has 0, wants 1, limit 2. Roped to Dolly and the cart."
+}
+
+test "the example in README.md goes as it's told" {
+  tab = open_muted("/?corral=5")
+  expect shown(tab, "h2, .moves") == "A new knot | 0 moves · par 3"
+  give(tab, "Dolly")
+  expect drawn_loads(tab, "Dolly Pisco Yapa") == [2, 0, 1]
+  retie(tab, "the cart, from Pisco", "Dolly")
+  give(tab, "Dolly")
+  expect drawn_loads(tab, "Dolly Pisco Yapa") == [1, 1, 2]
+  expect tab.is_visible("Ready for the trail!") and tab.is_visible(role(:img, "3 of 3 stars"))
 }
 
 test "a llama carries sacks up to its limit, and then shrugs one onto its neighbor" {
