@@ -18,7 +18,7 @@ pub fn Point.translation(self) -> Text { "translate({@x.round()} {@y.round()})" 
 
 pub data Pen { left: F64, top: F64, right: F64, bottom: F64 }
 
-// Where the spot of the first column and the first row that's in use stands, and the steps from it.
+// Where each spot stands. `first` is the place of column 0, in the first row that's in use.
 pub data Grid { first_row: Int, first: Point, column_step: Point, row_step: Point }
 
 pub fn Grid.place(self, spot: Spot) -> Point {

@@ -1,4 +1,4 @@
-// What a retying costs. It's a free correction if it has second thoughts about the last move.
+// What a retying costs. Retying the rope that the last move retied may be a free correction.
 import ./corral { Refusal, Retying, a_retying_to_a_corral_is_allowed }
 import ./game { Game, Move }
 import ./playthrough { Playthrough, replayed }
